@@ -1,0 +1,91 @@
+// Each letter is a key, and its own value. Joined values show the order of a merge's arguments.
+fn letters(names: Str) -> DisjointSets<Text, Text> {
+  var sets = DisjointSets<Text, Text>.new()
+  for name in names.chars { sets.add("{name}", "{name}") }
+  sets
+}
+
+fn joined(first: Text, second: Text) -> Text { first + second }
+
+data Refused {}
+
+fn refuse(_first: Text, _second: Text) -> Text { fail Refused {} }
+
+test "a key starts out alone, with its own value" {
+  sets = letters("ab")
+  expect sets.are_together("a", "a") and not sets.are_together("a", "b")
+  expect sets.value("a") == "a" and sets.group_size("a") == 1 and sets.representative("a") == "a"
+  expect sets.key_count() == 2 and sets.group_count() == 2
+}
+
+test "a chain of unions puts its ends together" {
+  var sets = letters("abcde")
+  expect sets.union("a", "b", joined) and sets.union("c", "d", joined)
+  expect not sets.are_together("a", "d")
+  expect sets.union("b", "c", joined)
+  expect sets.are_together("a", "d") and not sets.are_together("a", "e")
+  expect sets.value("d") == "abcd" and sets.group_size("d") == 4 and sets.group_count() == 2
+  expect sets.representative("a") == sets.representative("d")
+}
+
+test "merge gets the first key's value first, even if its group is the smaller" {
+  var sets = letters("abcd")
+  sets.union("a", "b", joined)
+  sets.union("c", "a", joined)
+  sets.union("a", "d", joined)
+  expect sets.value("b") == "cabd"
+}
+
+test "joining keys that are together changes nothing, and doesn't call merge" {
+  var sets = letters("ab")
+  sets.union("a", "b", joined)
+  before = copy sets
+  expect not sets.union(each("a", "b"), each("a", "b"), refuse)
+  expect sets == before
+}
+
+test "a merge that fails changes nothing" {
+  var sets = letters("ab")
+  expect sets.union("a", "b", refuse) fails Refused {}
+  expect sets == letters("ab")
+}
+
+test "a key can't be added twice" {
+  var sets = letters("a")
+  expect sets.add("a", "other") fails DuplicateKey {}
+  expect sets == letters("a")
+}
+
+test "an unknown key is in no group, and can't be joined" {
+  var sets = letters("a")
+  expect sets.has("a") and not sets.has("z")
+  expect not sets.are_together("z", "z") and not sets.are_together("a", "z")
+  expect sets.value("z") is none and sets.group_size("z") is none
+  expect sets.representative("z") is none
+  expect sets.union("z", each("a", "z"), joined) fails UnknownKey.first
+  expect sets.union("a", "z", joined) fails UnknownKey.second
+  expect sets == letters("a")
+}
+
+expect "{DuplicateKey {}}" == "the key has already been added"
+expect "{UnknownKey.second}" == "the union's second key hasn't been added"
+
+data Pin { part: Text, number: Int }
+unique type Ticket { number: Int }
+
+test "a key can be a record, and a value needn't be one that can be copied" {
+  (supply, ground) = (Pin { part: "U1", number: 8 }, Pin { part: "U1", number: 4 })
+  var sets = DisjointSets<Pin, Ticket>.new()
+  sets.add(supply, Ticket { number: 7 })
+  sets.add(ground, Ticket { number: 3 })
+  sets.union(supply, ground, (a, b) => Ticket { number: min(a.number, b.number) })
+  expect sets.value(supply)?.number == 3
+}
+
+test "keys can borrow from a text" {
+  source = "x y".repeat(2)
+  var sets = DisjointSets<Str, Int>.new()
+  for word in source.words() { sets.add(word, word.size) }
+  sets.union("x", "yx", (a, b) => a + b)
+  expect sets.value("x") == 3
+}
