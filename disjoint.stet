@@ -1,10 +1,34 @@
-// Disjoint sets (union-find) that keep a merged value for each group.
+// Disjoint sets (union-find) that keep a merged value for each group, and can roll back to a
+// checkpoint.
 
 pub module
 
-import ./groups { Groups }
+import ./groups { Change, Groups }
 
-pub type DisjointSets<K: Key + Copy, V: Owned> { groups: Groups<K, V> }
+pub type DisjointSets<K: Key + Copy, V: Owned> {
+  groups: Groups<K, V>,
+  // The changes since the oldest open checkpoint. It's empty if none is open.
+  log: List<Change<V>>,
+  // The open checkpoints, oldest first.
+  marks: List<Mark>,
+  // A rollback doesn't restore this, so no id is used twice.
+  next_id: Int,
+}
+
+type Mark { id: Int, log_size: Size }
+
+// Names a state that the sets can return to. It's open until it's released, or until an earlier
+// checkpoint is released or rolled back to, and from then on it's stale.
+//
+// K and V keep it from being used with sets of other types, but nothing ties it to one value, so
+// use it only with the sets that it came from.
+pub type Checkpoint<K, V> { depth: Size, id: Int }
+
+pub data StaleCheckpoint {}
+
+StaleCheckpoint is Shown {
+  fn text(self) -> Text { "the checkpoint is no longer open" }
+}
 
 pub data DuplicateKey {}
 
@@ -19,13 +43,14 @@ UnknownKey is Shown {
   fn text(self) -> Text { "the union's {@name} key hasn't been added" }
 }
 
-pub fn DisjointSets.new() -> DisjointSets<K, V> { DisjointSets { groups: Groups.new() } }
+pub fn DisjointSets.new() -> DisjointSets<K, V> {
+  DisjointSets { groups: Groups.new(), log: [], marks: [], next_id: 0 }
+}
 
 // Adds a key in a group of its own.
-pub fn DisjointSets.add(edit self, key: read K, take value: V) fails DuplicateKey {
-  from key
-
+pub fn DisjointSets.add(edit self, take key: K, take value: V) fails DuplicateKey {
   if not @groups.add(key, value) { fail DuplicateKey {} }
+  if not @marks.is_empty() { @log.push(:added) }
 }
 
 // Joins the groups of two keys, and returns true. `merge` gets the value of the first key's group
@@ -35,8 +60,8 @@ pub fn DisjointSets.add(edit self, key: read K, take value: V) fails DuplicateKe
 // If the keys are already together, this returns false and doesn't call `merge`.
 pub fn DisjointSets.union<K, V, E>(
   edit self,
-  first: read K,
-  second: read K,
+  first: K,
+  second: K,
   merge: fn(V, V) -> V fails E,
 ) -> ignorable Bool fails UnknownKey | E {
   first_root = @groups.root(first) else fail UnknownKey.first
@@ -44,24 +69,25 @@ pub fn DisjointSets.union<K, V, E>(
   if first_root == second_root { return false }
 
   merged = merge(@groups.value(first_root), @groups.value(second_root))
-  @groups.join(first_root, second_root, merged)
+  change = @groups.join(first_root, second_root, merged)
+  if not @marks.is_empty() { @log.push(change) }
   true
 }
 
-pub fn DisjointSets.has(self, key: read K) -> Bool { @groups.keys.has(key) }
+pub fn DisjointSets.has(self, key: K) -> Bool { @groups.keys.has(key) }
 
 // A key that hasn't been added is in no group, so it isn't together with any key, even itself.
-pub fn DisjointSets.are_together(self, first: read K, second: read K) -> Bool {
+pub fn DisjointSets.are_together(self, first: K, second: K) -> Bool {
   @groups.root(first) is some(root) and @groups.root(second) == root
 }
 
 // Returns the number of keys in the key's group.
-pub fn DisjointSets.group_size(self, key: read K) -> Size? {
+pub fn DisjointSets.group_size(self, key: K) -> Size? {
   @groups.forest.tree_size(try @groups.root(key))
 }
 
 // Returns the value of the key's group, without copying it.
-pub fn DisjointSets.value(self, key: read K) -> read V? {
+pub fn DisjointSets.value(self, key: K) -> read V? {
   from self
 
   @groups.value(try @groups.root(key))
@@ -69,7 +95,7 @@ pub fn DisjointSets.value(self, key: read K) -> read V? {
 
 // Returns the key that stands for this key's group. It's the same for all of the group's keys,
 // until the group changes.
-pub fn DisjointSets.representative(self, key: read K) -> read K? {
+pub fn DisjointSets.representative(self, key: K) -> read K? {
   from self
 
   @groups.keys.key_at(try @groups.root(key))
@@ -78,3 +104,57 @@ pub fn DisjointSets.representative(self, key: read K) -> read K? {
 pub fn DisjointSets.key_count(self) -> Size { @groups.keys.size }
 
 pub fn DisjointSets.group_count(self) -> Size { @groups.forest.tree_count }
+
+// Opens a checkpoint, inside any that are open already. While one is open, each change takes a
+// little memory and keeps the values that it replaced, so release it when you've finished.
+pub fn DisjointSets.checkpoint(edit self) -> Checkpoint<K, V> {
+  checkpoint = Checkpoint<K, V> { depth: @marks.size, id: @next_id }
+  @marks.push(Mark { id: @next_id, log_size: @log.size })
+  @next_id += 1
+  checkpoint
+}
+
+pub fn DisjointSets.is_open(self, checkpoint: Checkpoint<K, V>) -> Bool {
+  checkpoint.depth < @marks.size and @marks[checkpoint.depth].id == checkpoint.id
+}
+
+// Restores the keys, groups and values to what they were at the checkpoint. It stays open, so that
+// you can try something else from there, and those inside it become stale.
+pub fn DisjointSets.roll_back(edit self, checkpoint: Checkpoint<K, V>) fails StaleCheckpoint {
+  if not @is_open(checkpoint) { fail StaleCheckpoint {} }
+
+  log_size = @marks[checkpoint.depth].log_size
+  @marks.truncate(checkpoint.depth + 1)
+  while @log.size > log_size {
+    @groups.undo(@log.pop() else panic("the log is longer than a size"))
+  }
+}
+
+// Keeps the changes since the checkpoint, and makes it and those inside it stale. Rolling back to
+// an earlier checkpoint still undoes those changes.
+pub fn DisjointSets.release(edit self, checkpoint: Checkpoint<K, V>) fails StaleCheckpoint {
+  if not @is_open(checkpoint) { fail StaleCheckpoint {} }
+
+  @marks.truncate(checkpoint.depth)
+  if @marks.is_empty() { @log.clear() }
+}
+
+// Runs `work`, and keeps its changes if it succeeds. If it fails, they're rolled back and its
+// failure is passed on. Either way, no checkpoint that it opened is left open.
+//
+// `work` mustn't release or roll back to a checkpoint from before the attempt, since there's then
+// no state to return to. If it does, its changes stay, and this fails with StaleCheckpoint.
+pub fn DisjointSets.attempt<K, V, R, E>(
+  edit self,
+  work: fn(edit DisjointSets<K, V>) -> R fails E,
+) -> R fails StaleCheckpoint | E {
+  start = @checkpoint()
+  outcome = work(edit self) catch failure {
+    @roll_back(start)
+    @release(start)
+    fail failure
+  }
+
+  @release(start)
+  outcome
+}

@@ -89,3 +89,123 @@ test "keys can borrow from a text" {
   sets.union("x", "yx", (a, b) => a + b)
   expect sets.value("x") == 3
 }
+
+test "rolling back restores the keys, groups and values" {
+  var sets = letters("abc")
+  sets.union("a", "b", joined)
+  before = copy sets.groups
+  start = sets.checkpoint()
+
+  sets.add("d", "d")
+  sets.union("d", "c", joined)
+  sets.union("c", "a", (_, _) => "a merge that has no inverse")
+  sets.roll_back(start)
+
+  expect sets.groups == before
+  expect not sets.has("d") and sets.value("a") == "ab" and sets.value("c") == "c"
+  expect sets.add("d", "again") succeeds
+}
+
+test "a checkpoint can be rolled back to again and again" {
+  var sets = letters("abc")
+  start = sets.checkpoint()
+  for other in ["b", "c"] {
+    sets.union("a", other, joined)
+    expect sets.value("a") == "a{other}"
+    sets.roll_back(start)
+  }
+
+  expect sets.group_count() == 3
+}
+
+test "an inner checkpoint undoes only its own changes" {
+  var sets = letters("abc")
+  outer = sets.checkpoint()
+  sets.union("a", "b", joined)
+  inner = sets.checkpoint()
+  sets.union("a", "c", joined)
+
+  sets.roll_back(inner)
+  expect sets.value("a") == "ab"
+  sets.roll_back(outer)
+  expect sets.value("a") == "a"
+}
+
+test "releasing keeps the changes, and an outer checkpoint still undoes them" {
+  var sets = letters("ab")
+  outer = sets.checkpoint()
+  inner = sets.checkpoint()
+  sets.union("a", "b", joined)
+
+  sets.release(inner)
+  expect sets.are_together("a", "b") and sets.is_open(outer)
+  sets.roll_back(outer)
+  expect not sets.are_together("a", "b")
+}
+
+test "a stale checkpoint is refused, even when a new one has taken its place" {
+  var sets = letters("ab")
+  outer = sets.checkpoint()
+  inner = sets.checkpoint()
+  match each(0..3) {
+    0 => sets.release(inner)
+    1 => sets.release(outer)
+    else => sets.roll_back(outer)
+  }
+
+  for _ in 0..2 { _ = sets.checkpoint() }
+  sets.union("a", "b", joined)
+  before = copy sets
+
+  expect not sets.is_open(inner)
+  expect sets.roll_back(inner) fails StaleCheckpoint {}
+  expect sets.release(inner) fails StaleCheckpoint {}
+  expect sets == before
+}
+
+expect "{StaleCheckpoint {}}" == "the checkpoint is no longer open"
+
+test "only real changes are logged, and only while a checkpoint is open" {
+  var sets = letters("abc")
+  sets.union("a", "b", joined)
+  expect sets.log.is_empty()
+
+  start = sets.checkpoint()
+  sets.union("a", "b", joined)
+  sets.union("a", "c", joined)
+  expect sets.log.size == 1
+
+  sets.release(start)
+  expect sets.log.is_empty()
+}
+
+test "an attempt that succeeds keeps its changes, and returns its result" {
+  var sets = letters("ab")
+  expect sets.attempt((edit trial) => trial.union("a", "b", joined))
+  expect sets.value("a") == "ab" and sets.marks.is_empty()
+}
+
+test "an attempt that fails is undone, with an inner one that succeeded" {
+  var sets = letters("abc")
+  expect sets.attempt((edit trial) => {
+    _ = trial.attempt((edit inner) => inner.union("a", "b", joined))
+    _ = trial.checkpoint()
+    trial.add("d", "d")
+    trial.union("a", "c", refuse)
+  }) fails Refused {}
+
+  expect sets.groups == letters("abc").groups and sets.marks.is_empty()
+}
+
+test "an attempt says so if its work closes the checkpoint that it needs" {
+  does_work_fail = each(true, false)
+  var sets = letters("ab")
+  outer = sets.checkpoint()
+  expect sets.attempt((edit trial) => {
+    trial.union("a", "b", joined)
+    trial.release(outer)
+    if does_work_fail { fail Refused {} }
+  }) fails StaleCheckpoint {}
+
+  expect sets.value("a") == "ab"
+}
