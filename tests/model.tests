@@ -1,0 +1,175 @@
+// Compares the package with a slow model that's written from SPEC.md's words. The model lists the
+// unions that stand, searches them for chains, and copies itself for a checkpoint.
+import disjoint { Checkpoint, DisjointSets, DuplicateKey, StaleCheckpoint, UnknownKey }
+import random
+
+data Union { first: Int, second: Int }
+data World { values: Map<Int, Text> = Map(), unions: List<Union> = [] }
+
+// The keys that a chain of unions leads to from this one.
+fn World.group(self, key: Int) -> Set<Int> {
+  var reached = Set.of([key]), waiting: List<Int> = [key]
+  while waiting.pop() is some(at) {
+    for union in @unions {
+      if union.first == at and reached.add(union.second) { waiting.push(union.second) }
+      if union.second == at and reached.add(union.first) { waiting.push(union.first) }
+    }
+  }
+
+  reached
+}
+
+// It's neither associative nor commutative, so a value shows exactly which merges made it.
+fn paired(first: Text, second: Text) -> Text { "({first} {second})" }
+
+data Refused {}
+
+type Step =
+  | add(u8)
+  | union(u8, u8)
+  | refused_union(u8, u8)
+  | checkpoint
+  | roll_back(u8)
+  | release(u8)
+
+// `saved` has an entry for each of `checkpoints`, which is none once that one is stale.
+type Trial {
+  key_limit: Int,
+  sets: DisjointSets<Int, Text> = DisjointSets.new(),
+  checkpoints: List<Checkpoint<Int, Text>> = [],
+  world: World = World {},
+  saved: List<World?> = [],
+  add_count: Int = 0,
+}
+
+fn Trial.add(edit self, key: Int) {
+  @add_count += 1
+  value = "{@add_count}"
+  if @world.values.has(key) {
+    expect @sets.add(key, value) fails DuplicateKey {}
+  } else {
+    @sets.add(key, value)
+    @world.values[key] = value
+  }
+}
+
+fn Trial.union(edit self, first: Int, second: Int, is_refused: Bool) {
+  if not @world.values.has(first) {
+    expect @sets.union(first, second, paired) fails UnknownKey.first
+  } else if not @world.values.has(second) {
+    expect @sets.union(first, second, paired) fails UnknownKey.second
+  } else if @world.group(first).has(second) {
+    expect not @sets.union(first, second, paired)
+    @world.unions.push(Union { first, second })
+  } else if is_refused {
+    expect @sets.union(first, second, (_, _) => fail Refused {}) fails Refused {}
+  } else {
+    expect @sets.union(first, second, paired)
+    merged = paired(@world.values[first], @world.values[second])
+    @world.unions.push(Union { first, second })
+    for key in @world.group(first) { @world.values[key] = merged }
+  }
+}
+
+fn Trial.roll_back(edit self, at: Int) {
+  if @saved[at] is some(world) {
+    @sets.roll_back(@checkpoints[at])
+    @world = world
+    for later in at + 1..@saved.size { @saved[later] = none }
+  } else {
+    expect @sets.roll_back(@checkpoints[at]) fails StaleCheckpoint {}
+  }
+}
+
+fn Trial.release(edit self, at: Int) {
+  if @saved[at] is none {
+    expect @sets.release(@checkpoints[at]) fails StaleCheckpoint {}
+  } else {
+    @sets.release(@checkpoints[at])
+    for closed in at..@saved.size { @saved[closed] = none }
+  }
+}
+
+// A step's number picks a key, or counts back from the newest checkpoint, whether or not it's open.
+fn Trial.run(edit self, step: Step) {
+  (keys, made) = (@key_limit, @checkpoints.size)
+  match step {
+    :add(key) => @add(Int(key) % keys)
+    :union(a, b) => @union(Int(a) % keys, Int(b) % keys, false)
+    :refused_union(a, b) => @union(Int(a) % keys, Int(b) % keys, true)
+    :checkpoint => {
+      @checkpoints.push(@sets.checkpoint())
+      @saved.push(@world)
+    }
+    :roll_back(pick) => if made > 0 { @roll_back(made - 1 - Int(pick) % made) }
+    :release(pick) => if made > 0 { @release(made - 1 - Int(pick) % made) }
+  }
+
+  @expect_agreement()
+}
+
+fn Trial.expect_agreement(self) {
+  var representatives = Set<Int>()
+  for key in 0..@key_limit {
+    is_known = @world.values.has(key)
+    group = if is_known { @world.group(key) } else { Set<Int>() }
+    expect @sets.has(key) == is_known
+    expect @sets.value(key) == @world.values.get(key)
+    expect @sets.group_size(key) == if is_known { some(group.size) } else { none }
+    for other in 0..@key_limit { expect @sets.are_together(key, other) == group.has(other) }
+
+    expect (@sets.representative(key) is not none) == is_known
+    if @sets.representative(key) is some(representative) {
+      expect group.has(representative)
+      expect group.all(other => @sets.representative(other) == representative)
+      representatives.add(representative)
+    }
+  }
+
+  expect @sets.key_count() == @world.values.size
+  expect @sets.group_count() == representatives.size
+  for at, checkpoint in @checkpoints {
+    expect @sets.is_open(checkpoint) == (@saved[at] is not none)
+  }
+}
+
+test "any steps on a few keys agree with the model" (steps: List<Step>) {
+  var trial = Trial { key_limit: 5 }
+  for key in 0..3 { trial.add(key) }
+  for step in steps { trial.run(step) }
+}
+
+// Generated lists are too short to grow deep trees below several checkpoints.
+test "a long run on more keys agrees with the model" {
+  var rng = random.new(each(0..8)), trial = Trial { key_limit: 20 }
+  for _ in 0..300 {
+    (a, b) = (u8(rng.below(20)), u8(rng.below(20)))
+    trial.run(match rng.below(20) {
+      0..=4 => :add(a)
+      5..=12 => :union(a, b)
+      13 => :refused_union(a, b)
+      14..=16 => :checkpoint
+      17 | 18 => :roll_back(a % 6)
+      else => :release(a % 3)
+    })
+  }
+}
+
+// Key k has the value 10^k, so a digit of a sum says how often that key's value was used.
+fn sums_after(unions: [(u8, u8)]) -> List<Int?> {
+  var sets = DisjointSets<Int, Int>.new()
+  for key in 0..8 { sets.add(key, 10.pow(key)) }
+  for (a, b) in unions { sets.union(Int(a) % 8, Int(b) % 8, (x, y) => x + y) }
+  List.filled_by(8, key => copy sets.value(key))
+}
+
+test "the order of unions doesn't affect a sum" (unions: List<(u8, u8)>, seed: u8) {
+  var rng = random.new(seed), reordered = unions.map(((a, b)) => (b, a))
+  rng.shuffle(edit reordered)
+  expect sums_after(reordered) == sums_after(unions)
+
+  world = World { unions: unions.map(((a, b)) => Union { first: Int(a) % 8, second: Int(b) % 8 }) }
+  for key, sum in sums_after(unions) {
+    expect sum == world.group(key).keys().sum(member => 10.pow(member))
+  }
+}
