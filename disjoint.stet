@@ -147,7 +147,7 @@ pub fn DisjointSets.release(edit self, checkpoint: Checkpoint<K, V>) fails Stale
 pub fn DisjointSets.attempt<K, V, R, E>(
   edit self,
   work: fn(edit DisjointSets<K, V>) -> R fails E,
-) -> R fails StaleCheckpoint | E {
+) -> ignorable R fails StaleCheckpoint | E {
   start = @checkpoint()
   outcome = work(edit self) catch failure {
     @roll_back(start)

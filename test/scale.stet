@@ -1,0 +1,74 @@
+// Checks the answers on a million keys, or on 2^N given the argument N, and prints how long each
+// stage took. A lookup or a rollback that took linear time would keep this from finishing.
+import disjoint { DisjointSets }
+import random
+
+data WrongAnswer { stage: Text }
+
+// Runs a stage, which makes `count` calls and says whether their answers were right.
+fn timed<E>(stage: Str, count: Int, run: fn() -> Bool fails E) {
+  start = Clock.monotonic()
+  if not run() { fail WrongAnswer { stage } }
+  took = Clock.monotonic() - start
+  Console.print("{stage}: {took.micros() * 1000 / count} ns each")
+}
+
+fn plus(a: Int, b: Int) -> Int { a + b }
+
+fn main() {
+  levels = if Env.args().first() is some(arg) {
+    arg.to_int() else panic("the argument is a number of levels")
+  } else {
+    20
+  }
+
+  count = 1 << levels
+  var sets = DisjointSets<Int, Int>.new(), rng = random.new(1)
+  timed("add", count, () => {
+    for key in 0..count { sets.add(key, key) }
+    sets.group_count() == count
+  })
+
+  start = sets.checkpoint()
+
+  // Joining groups of equal size makes the deepest tree that there can be.
+  timed("union", count, () => {
+    for level in 0..levels {
+      half = 1 << level
+      for pair in 0..count / (2 * half) { sets.union(pair * 2 * half, (pair * 2 + 1) * half, plus) }
+    }
+
+    sets.value(count - 1) == count * (count - 1) / 2
+  })
+
+  timed("group_size of a random key in the deepest tree", count, () => {
+    var right = 0
+    for _ in 0..count { right += Int(sets.group_size(rng.below(count)) == count) }
+    right == count
+  })
+
+  timed("checkpoint, add, union, roll_back and release", count, () => {
+    for _ in 0..count {
+      inner = sets.checkpoint()
+      sets.add(-1, 1)
+      sets.union(-1, 0, plus)
+      sets.roll_back(inner)
+      sets.release(inner)
+    }
+
+    sets.group_size(0) == count
+  })
+
+  timed("a union undone by one large rollback", count, () => {
+    sets.roll_back(start)
+    sets.group_count() == count and sets.value(0) == 0
+  })
+
+  // Without union by size, one of the two directions would make a path as long as the keys.
+  timed("union along a chain, in both directions", 2 * count, () => {
+    for key in 1..count { sets.union(0, key, plus) }
+    sets.roll_back(start)
+    for key in 1..count { sets.union(key, 0, plus) }
+    sets.group_count() == 1
+  })
+}
