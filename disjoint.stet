@@ -3,7 +3,7 @@
 
 pub module
 
-import ./groups { Change, Groups }
+import ./groups { Change, Groups, State }
 
 pub type DisjointSets<K: Key + Copy, V: Owned> {
   groups: Groups<K, V>,
@@ -13,7 +13,15 @@ pub type DisjointSets<K: Key + Copy, V: Owned> {
   marks: List<Mark>,
   // A rollback doesn't restore this, so no id is used twice.
   next_id: Int,
+  // What the groups were before each change in the log.
+  past: ProofOnly<List<State<K, V>>>,
 }
+  claim is_history(@past, @log, @groups.state())
+  claim every mark in @marks { mark.log_size <= @log.size and mark.id < @next_id }
+  claim every inner in 0..@marks.size {
+    every outer in 0..inner { @marks[outer].log_size <= @marks[inner].log_size }
+  }
+  claim if @marks.is_empty() { @log.is_empty() }
 
 type Mark { id: Int, log_size: Size }
 
@@ -44,13 +52,17 @@ UnknownKey is Shown {
 }
 
 pub fn DisjointSets.new() -> DisjointSets<K, V> {
-  DisjointSets { groups: Groups.new(), log: [], marks: [], next_id: 0 }
+  DisjointSets { groups: Groups.new(), log: [], marks: [], next_id: 0, past: proof_only([]) }
 }
 
 // Adds a key in a group of its own.
 pub fn DisjointSets.add(edit self, take key: K, take value: V) fails DuplicateKey {
+  spec before = @groups.state()
   if not @groups.add(key, value) { fail DuplicateKey {} }
-  if not @marks.is_empty() { @log.push(:added) }
+  if not @marks.is_empty() {
+    @log.push(:added)
+    @past = proof_only(@past + [before])
+  }
 }
 
 // Joins the groups of two keys, and returns true. `merge` gets the value of the first key's group
@@ -69,8 +81,13 @@ pub fn DisjointSets.union<K, V, E>(
   if first_root == second_root { return false }
 
   merged = merge(@groups.value(first_root), @groups.value(second_root))
+  spec before = @groups.state()
   change = @groups.join(first_root, second_root, merged)
-  if not @marks.is_empty() { @log.push(change) }
+  if not @marks.is_empty() {
+    @log.push(change)
+    @past = proof_only(@past + [before])
+  }
+
   true
 }
 
@@ -121,12 +138,22 @@ pub fn DisjointSets.is_open(self, checkpoint: Checkpoint<K, V>) -> Bool {
 // Restores the keys, groups and values to what they were at the checkpoint. It stays open, so that
 // you can try something else from there, and those inside it become stale.
 pub fn DisjointSets.roll_back(edit self, checkpoint: Checkpoint<K, V>) fails StaleCheckpoint {
+  claim if succeeds {
+    identical(some(@groups.state()), (old self).saved(checkpoint))
+  }
+
   if not @is_open(checkpoint) { fail StaleCheckpoint {} }
 
   log_size = @marks[checkpoint.depth].log_size
   @marks.truncate(checkpoint.depth + 1)
   while @log.size > log_size {
-    @groups.undo(@log.pop() else panic("the log is longer than a size"))
+    invariant log_size <= @log.size <= old @log.size and identical(@past, (old @past)[..@log.size])
+    invariant identical(@log, (old @log)[..@log.size])
+    invariant identical(@groups.state(), state_at(old @past, (old @groups).state(), @log.size))
+
+    change = @log.pop() else panic("the log is longer than a size")
+    @groups.undo(change, proof_only(@past[@log.size]))
+    @past = proof_only(@past[..@log.size])
   }
 }
 
@@ -136,7 +163,10 @@ pub fn DisjointSets.release(edit self, checkpoint: Checkpoint<K, V>) fails Stale
   if not @is_open(checkpoint) { fail StaleCheckpoint {} }
 
   @marks.truncate(checkpoint.depth)
-  if @marks.is_empty() { @log.clear() }
+  if @marks.is_empty() {
+    @log.clear()
+    @past = proof_only([])
+  }
 }
 
 // Runs `work`, and keeps its changes if it succeeds. If it fails, they're rolled back and its
@@ -157,4 +187,32 @@ pub fn DisjointSets.attempt<K, V, R, E>(
 
   @release(start)
   outcome
+}
+
+// The groups that rolling back to a checkpoint would restore, or none if it's stale.
+spec fn DisjointSets.saved(self, checkpoint: Checkpoint<K, V>) -> State<K, V>? {
+  if @is_open(checkpoint) {
+    state_at(@past, @groups.state(), @marks[checkpoint.depth].log_size)
+  } else {
+    none
+  }
+}
+
+// The groups as they were when the log had this size.
+spec fn state_at<K: Key + Copy, V: Owned>(
+  past: [State<K, V>],
+  now: State<K, V>,
+  log_size: Int,
+) -> State<K, V> {
+  if 0 <= log_size < past.size { past[log_size] } else { now }
+}
+
+// Whether each change in the log leads from one state to the next, and the last of them to `now`.
+spec fn is_history<K: Key + Copy, V: Owned>(
+  past: [State<K, V>],
+  log: [Change<V>],
+  now: State<K, V>,
+) -> Bool {
+  past.size == log.size
+    and every at, change in log { state_at(past, now, at + 1).follows(past[at], change) }
 }

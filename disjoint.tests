@@ -11,6 +11,21 @@ data Refused {}
 
 fn refuse(_first: Text, _second: Text) -> Text { fail Refused {} }
 
+// The sets have proof-only fields, and so no `==`. Tests compare these two instead.
+data Contents { group_count: Size, keys: List<(Text, u32?, Size?, Text?)> }
+data Everything { contents: Contents, log: List<Change<Text>>, marks: List<Mark>, next_id: Int }
+
+fn contents(sets: DisjointSets<Text, Text>) -> Contents {
+  keys = sets.groups.keys.map(
+    key => (key, sets.groups.root(key), sets.group_size(key), copy sets.value(key))
+  )
+  Contents { group_count: sets.group_count(), keys }
+}
+
+fn everything(sets: DisjointSets<Text, Text>) -> Everything {
+  Everything { contents: contents(sets), log: sets.log, marks: sets.marks, next_id: sets.next_id }
+}
+
 test "a key starts out alone, with its own value" {
   sets = letters("ab")
   expect sets.are_together("a", "a") and not sets.are_together("a", "b")
@@ -39,21 +54,21 @@ test "merge gets the first key's value first, even if its group is the smaller" 
 test "joining keys that are together changes nothing, and doesn't call merge" {
   var sets = letters("ab")
   sets.union("a", "b", joined)
-  before = copy sets
+  before = everything(sets)
   expect not sets.union(each("a", "b"), each("a", "b"), refuse)
-  expect sets == before
+  expect everything(sets) == before
 }
 
 test "a merge that fails changes nothing" {
   var sets = letters("ab")
   expect sets.union("a", "b", refuse) fails Refused {}
-  expect sets == letters("ab")
+  expect everything(sets) == everything(letters("ab"))
 }
 
 test "a key can't be added twice" {
   var sets = letters("a")
   expect sets.add("a", "other") fails DuplicateKey {}
-  expect sets == letters("a")
+  expect everything(sets) == everything(letters("a"))
 }
 
 test "an unknown key is in no group, and can't be joined" {
@@ -64,7 +79,7 @@ test "an unknown key is in no group, and can't be joined" {
   expect sets.representative("z") is none
   expect sets.union("z", each("a", "z"), joined) fails UnknownKey.first
   expect sets.union("a", "z", joined) fails UnknownKey.second
-  expect sets == letters("a")
+  expect everything(sets) == everything(letters("a"))
 }
 
 expect "{DuplicateKey {}}" == "the key has already been added"
@@ -93,7 +108,7 @@ test "keys can borrow from a text" {
 test "rolling back restores the keys, groups and values" {
   var sets = letters("abc")
   sets.union("a", "b", joined)
-  before = copy sets.groups
+  before = contents(sets)
   start = sets.checkpoint()
 
   sets.add("d", "d")
@@ -101,7 +116,7 @@ test "rolling back restores the keys, groups and values" {
   sets.union("c", "a", (_, _) => "a merge that has no inverse")
   sets.roll_back(start)
 
-  expect sets.groups == before
+  expect contents(sets) == before
   expect not sets.has("d") and sets.value("a") == "ab" and sets.value("c") == "c"
   expect sets.add("d", "again") succeeds
 }
@@ -155,12 +170,12 @@ test "a stale checkpoint is refused, even when a new one has taken its place" {
 
   for _ in 0..2 { _ = sets.checkpoint() }
   sets.union("a", "b", joined)
-  before = copy sets
+  before = everything(sets)
 
   expect not sets.is_open(inner)
   expect sets.roll_back(inner) fails StaleCheckpoint {}
   expect sets.release(inner) fails StaleCheckpoint {}
-  expect sets == before
+  expect everything(sets) == before
 }
 
 expect "{StaleCheckpoint {}}" == "the checkpoint is no longer open"
@@ -194,7 +209,7 @@ test "an attempt that fails is undone, with an inner one that succeeded" {
     trial.union("a", "c", refuse)
   }) fails Refused {}
 
-  expect sets.groups == letters("abc").groups and sets.marks.is_empty()
+  expect contents(sets) == contents(letters("abc")) and sets.marks.is_empty()
 }
 
 test "an attempt says so if its work closes the checkpoint that it needs" {

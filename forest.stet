@@ -3,55 +3,187 @@
 // Paths are never compressed. That keeps a lookup from writing, so a link is the only change to a
 // tree, and cutting that one link undoes it.
 
+import cost
+
 // A root is its own parent. `size` counts the node and all that are below it. A Set holds fewer
 // than 2^32 keys, so both numbers fit.
 type Node { parent: u32, size: u32 }
 
-pub type Forest { nodes: List<Node>, pub readonly tree_count: Size }
+pub type Forest {
+  nodes: List<Node>,
+  pub readonly tree_count: Size,
+  // The root of each node's tree.
+  pub readonly roots: ProofOnly<List<u32>>,
+}
+  claim @roots.size == @nodes.size and @nodes.size < 1 << 32
+  claim every i, node in @nodes {
+    node.parent < @nodes.size and @roots[node.parent] == @roots[i] and node.size >= 1
+  }
+  claim every root in @roots { root < @nodes.size and @nodes[root].parent == root }
+  // Sizes at least double on the way to a root.
+  claim every i, node in @nodes {
+    if node.parent == i { @roots[i] == i } else { 2 * node.size <= @nodes[node.parent].size }
+  }
+  claim every i, node in @nodes { node.size <= @nodes[@roots[i]].size }
+  claim every i, node in @nodes {
+    if node.parent == i { node.size == @roots.count_of(u32(i)) }
+  }
+  claim @tree_count == count_roots(@roots)
 
 // Says which of two roots a link put below the other.
 pub data Link { child: u32, parent: u32 }
 
-pub fn Forest.new() -> Forest { Forest { nodes: [], tree_count: 0 } }
+pub fn Forest.new() -> Forest {
+  claim result.roots.size == 0
+
+  Forest { nodes: [], tree_count: 0, roots: proof_only([]) }
+}
 
 pub fn Forest.root(self, node: u32) -> u32 {
+  proved require node < @roots.size
+  claim result == @roots[node] and @is_root(result)
+  claim cost.steps() <= log2(@roots.count_of(@roots[node]))
+
   var at = node
-  while @nodes[at].parent != at { at = @nodes[at].parent }
+  while @nodes[at].parent != at {
+    invariant at < @nodes.size and @roots[at] == @roots[node]
+    invariant cost.steps() <= log2(@nodes[at].size)
+    decreases (1 << 32) - @nodes[at].size
+
+    at = @nodes[at].parent
+  }
+
   at
 }
 
-pub fn Forest.tree_size(self, root: u32) -> Size { @nodes[root].size }
+pub fn Forest.tree_size(self, root: u32) -> Size {
+  proved require @is_root(root)
+  claim result == @roots.count_of(root)
+
+  @nodes[root].size
+}
 
 // Adds a node in a tree of its own.
 pub fn Forest.push(edit self) {
-  @nodes.push(Node { parent: u32(@nodes.size), size: 1 })
+  proved require @roots.size + 1 < 1 << 32
+  claim @roots == old @roots + [u32(old @roots.size)]
+  claim @follows_push(old self)
+
+  node = u32(@nodes.size)
+  @nodes.push(Node { parent: node, size: 1 })
   @tree_count += 1
+  @roots = proof_only(@roots + [node])
 }
 
 // Undoes the latest change, which was a push.
-pub fn Forest.pop(edit self) {
+pub fn Forest.pop(edit self, earlier: ProofOnly<Forest>) {
+  proved require @follows_push(earlier)
+  claim identical(self, earlier)
+
   @nodes.pop()
   @tree_count -= 1
+  @roots = proof_only(earlier.roots)
 }
 
 // Joins the trees of two different roots. The smaller goes below, so a node only gets deeper when
 // its tree at least doubles.
 pub fn Forest.link(edit self, first: u32, second: u32) -> Link {
+  proved require @is_root(first) and @is_root(second) and first != second
+  claim result == Link { child: first, parent: second }
+    or result == Link { child: second, parent: first }
+  claim @roots == relinked(old @roots, result)
+  claim @follows_link(old self, result)
+
   link = if @nodes[first].size < @nodes[second].size {
     Link { child: first, parent: second }
   } else {
     Link { child: second, parent: first }
   }
 
+  proof link_moves_counts(@roots, link)
+  proof link_takes_a_root(@roots, link, @roots.size)
   @nodes[link.child].parent = link.parent
   @nodes[link.parent].size += @nodes[link.child].size
   @tree_count -= 1
+  @roots = proof_only(relinked(@roots, link))
   link
 }
 
 // Undoes the latest change, which was this link.
-pub fn Forest.cut(edit self, link: Link) {
+pub fn Forest.cut(edit self, link: Link, earlier: ProofOnly<Forest>) {
+  proved require @follows_link(earlier, link)
+  claim identical(self, earlier)
+
   @nodes[link.child].parent = link.child
   @nodes[link.parent].size -= @nodes[link.child].size
   @tree_count += 1
+  @roots = proof_only(earlier.roots)
+}
+
+pub spec fn Forest.is_root(self, node: Int) -> Bool {
+  0 <= node < @roots.size and @roots[node] == node
+}
+
+pub spec fn count_roots(roots: [u32]) -> Int {
+  range_list(0, roots.size).count(node => roots[node] == node)
+}
+
+// Each node's root after a link.
+pub spec fn relinked(roots: [u32], link: Link) -> [u32] {
+  roots.map(root => if root == link.child { link.parent } else { root })
+}
+
+// The base 2 logarithm, rounded down.
+pub spec fn log2(n: Int) -> Int {
+  claim result >= 0
+
+  if n <= 1 { 0 } else { 1 + log2(n / 2) }
+}
+
+pub spec fn Forest.follows_push(self, earlier: Forest) -> Bool {
+  @nodes.size == earlier.nodes.size + 1
+    and @nodes[..earlier.nodes.size] == earlier.nodes
+    and @tree_count == earlier.tree_count + 1
+}
+
+pub spec fn Forest.follows_link(self, earlier: Forest, link: Link) -> Bool {
+  earlier.is_root(link.child)
+    and earlier.is_root(link.parent)
+    and link.child != link.parent
+    and @tree_count == earlier.tree_count - 1
+    and @nodes.size == earlier.nodes.size
+    and every i, was in earlier.nodes {
+      @nodes[i].parent == (if i == link.child { link.parent } else { was.parent })
+        and @nodes[i].size
+          == was.size + (if i == link.parent { earlier.nodes[link.child].size } else { 0 })
+    }
+}
+
+proof fn log2_grows(small: Int, large: Int) {
+  about log2(small), log2(large)
+  claim if small <= large { log2(small) <= log2(large) }
+
+  if 1 < small <= large { log2_grows(small / 2, large / 2) }
+}
+
+proof fn link_moves_counts(roots: [u32], link: Link) {
+  require link.child != link.parent
+  claim relinked(roots, link).count_of(link.parent)
+    == roots.count_of(link.parent) + roots.count_of(link.child)
+  claim every root: u32 {
+    if root != link.parent and root != link.child {
+      relinked(roots, link).count_of(root) == roots.count_of(root)
+    }
+  }
+}
+
+proof fn link_takes_a_root(roots: [u32], link: Link, end: Int) {
+  require 0 <= end <= roots.size, link.child != link.parent
+  require link.child < roots.size and roots[link.child] == link.child
+  require link.parent < roots.size and roots[link.parent] == link.parent
+  claim range_list(0, end).count(node => relinked(roots, link)[node] == node)
+    == range_list(0, end).count(node => roots[node] == node)
+      - (if link.child < end { 1 } else { 0 })
+
+  if end > 0 { link_takes_a_root(roots, link, end - 1) }
 }

@@ -50,12 +50,14 @@ test "undoing links and a push, newest first, gives the earlier forest" {
   before = copy forest
 
   forest.push()
+  pushed = copy forest
   older = forest.link(2, 3)
+  linked = copy forest
   newer = forest.link(forest.root(3), forest.root(1))
   expect forest.root(0) == forest.root(3)
 
-  forest.cut(newer)
-  forest.cut(older)
-  forest.pop()
-  expect forest == before
+  forest.cut(newer, proof_only(linked))
+  forest.cut(older, proof_only(pushed))
+  forest.pop(proof_only(before))
+  expect forest.nodes == before.nodes and forest.tree_count == before.tree_count
 }

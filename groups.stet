@@ -9,6 +9,8 @@ pub type Groups<K: Key + Copy, V: Owned> {
   pub readonly forest: Forest,
   values: List<V?>,
 }
+  claim @forest.roots.size == @keys.size and @values.size == @keys.size
+  claim every node, value in @values { (value is not none) == @forest.is_root(node) }
 
 // What it takes to undo a change. A join keeps the two values that it replaced, so that no merge
 // has to be inverted.
@@ -16,12 +18,27 @@ pub type Change<V: Owned> = added | joined(Link, V, V)
 
 pub fn Groups.new() -> Groups<K, V> { Groups { keys: Set(), forest: Forest.new(), values: [] } }
 
-pub fn Groups.root(self, key: K) -> u32? { @forest.root(u32(try @keys.position(key))) }
+pub fn Groups.root(self, key: K) -> u32? {
+  claim if result is some(root) { @forest.is_root(root) }
 
-pub fn Groups.value(self, root: u32) -> read V { @values[root] else panic("a root has a value") }
+  @forest.root(u32(try @keys.position(key)))
+}
+
+pub fn Groups.value(self, root: u32) -> read V {
+  proved require @forest.is_root(root)
+
+  @values[root] else panic("a root has a value")
+}
 
 // Returns false, and changes nothing, if the key is already here.
 pub fn Groups.add(edit self, take key: K, take value: V) -> Bool {
+  claim result == not (old @keys).has(key)
+  claim if result {
+    @state().follows((old self).state(), :added)
+  } else {
+    identical(@state(), (old self).state())
+  }
+
   if not @keys.put(key) { return false }
   @forest.push()
   @values.push(value)
@@ -30,6 +47,9 @@ pub fn Groups.add(edit self, take key: K, take value: V) -> Bool {
 
 // Makes one group, with the value `merged`, from those of two different roots.
 pub fn Groups.join(edit self, first: u32, second: u32, take merged: V) -> Change<V> {
+  proved require @forest.is_root(first) and @forest.is_root(second) and first != second
+  claim @state().follows((old self).state(), result)
+
   link = @forest.link(first, second)
   child_value = @values[link.child].take() else panic("a root has a value")
   parent_value = replace(edit @values[link.parent], merged) else panic("a root has a value")
@@ -37,19 +57,55 @@ pub fn Groups.join(edit self, first: u32, second: u32, take merged: V) -> Change
 }
 
 // Undoes the latest change that hasn't been undone yet.
-pub fn Groups.undo(edit self, take change: Change<V>) {
+pub fn Groups.undo(edit self, take change: Change<V>, earlier: ProofOnly<State<K, V>>) {
+  proved require @state().follows(earlier, change)
+  claim identical(@state(), earlier)
+
   match take change {
     :added => {
       // It's the last key, so removing it moves no other.
       newest = copy @keys.key_at(@keys.size - 1)
       @keys.swap_remove(newest)
-      @forest.pop()
+      @forest.pop(proof_only(earlier.forest))
       _ = @values.pop()
     }
     :joined(link, child_value, parent_value) => {
-      @forest.cut(link)
+      @forest.cut(link, proof_only(earlier.forest))
       @values[link.child] = child_value
       @values[link.parent] = parent_value
     }
   }
+}
+
+// All that a Groups holds, apart from the layout of its hash table, which a rollback doesn't
+// restore.
+pub spec data State<K: Key + Copy, V: Owned> { keys: List<K>, forest: Forest, values: List<V?> }
+
+pub spec fn Groups.state(self) -> State<K, V> {
+  State { keys: @keys.keys(), forest: @forest, values: @values }
+}
+
+// Whether making this change to `earlier` gave this state.
+pub spec fn State.follows(self, earlier: State<K, V>, change: Change<V>) -> Bool {
+  size = earlier.forest.roots.size
+  earlier.keys.size == size
+    and earlier.values.size == size
+    and (every node, value in earlier.values {
+      (value is not none) == earlier.forest.is_root(node)
+    })
+    and match change {
+      :added => @forest.follows_push(earlier.forest)
+        and @keys.size == size + 1
+        and identical(@keys[..size], earlier.keys)
+        and @values.size == size + 1
+        and identical(@values[..size], earlier.values)
+      :joined(link, child_value, parent_value) => @forest.follows_link(earlier.forest, link)
+        and identical(@keys, earlier.keys)
+        and identical(earlier.values[link.child], some(child_value))
+        and identical(earlier.values[link.parent], some(parent_value))
+        and @values.size == size
+        and every node, value in earlier.values {
+          node == link.child or node == link.parent or identical(@values[node], value)
+        }
+    }
 }
