@@ -52,16 +52,31 @@ UnknownKey is Shown {
 }
 
 pub fn DisjointSets.new() -> DisjointSets<K, V> {
+  claim every key: K { not result.state().has(key) }
+
   DisjointSets { groups: Groups.new(), log: [], marks: [], next_id: 0, past: proof_only([]) }
 }
 
 // Adds a key in a group of its own.
 pub fn DisjointSets.add(edit self, take key: K, take value: V) fails DuplicateKey {
-  spec before = @groups.state()
+  spec was = (old self).state()
+
+  claim fails == was.has(key)
+  claim if fails { identical(@state(), was) }
+
+  // The key is alone with its value, and the other keys are as they were.
+  claim if succeeds {
+    identical(@state().value(key), some(value)) and every a: K {
+      (a == key or identical(@state().value(a), was.value(a))) and every b: K {
+        @state().are_together(a, b) == (was.are_together(a, b) or (a == key and b == key))
+      }
+    }
+  }
+
   if not @groups.add(key, value) { fail DuplicateKey {} }
   if not @marks.is_empty() {
     @log.push(:added)
-    @past = proof_only(@past + [before])
+    @past = proof_only(@past + [was])
   }
 }
 
@@ -76,36 +91,76 @@ pub fn DisjointSets.union<K, V, E>(
   second: K,
   merge: fn(V, V) -> V fails E,
 ) -> ignorable Bool fails UnknownKey | E {
+  spec was = (old self).state()
+
+  claim (fails UnknownKey) == not (was.has(first) and was.has(second))
+  claim if was.are_together(first, second) { succeeds }
+  claim if succeeds { result == not was.are_together(first, second) }
+  claim if fails or not result { identical(self, old self) }
+
+  // The two groups become one, and no other keys are joined or parted.
+  claim if succeeds {
+    every a: K {
+      every b: K {
+        @state().are_together(a, b)
+          == (was.are_together(a, b)
+            or (was.is_with_either(a, first, second) and was.is_with_either(b, first, second)))
+      }
+    }
+  }
+
+  // That group has the merged value, and the others keep theirs.
+  claim if succeeds and result {
+    was.value(first) is some(a) and was.value(second) is some(b) and every key: K {
+      identical(
+        @state().value(key),
+        if was.is_with_either(key, first, second) { some(merge(a, b)) } else { was.value(key) },
+      )
+    }
+  }
+
   first_root = @groups.root(first) else fail UnknownKey.first
   second_root = @groups.root(second) else fail UnknownKey.second
   if first_root == second_root { return false }
 
   merged = merge(@groups.value(first_root), @groups.value(second_root))
-  spec before = @groups.state()
   change = @groups.join(first_root, second_root, merged)
   if not @marks.is_empty() {
     @log.push(change)
-    @past = proof_only(@past + [before])
+    @past = proof_only(@past + [was])
   }
 
   true
 }
 
-pub fn DisjointSets.has(self, key: K) -> Bool { @groups.keys.has(key) }
+pub fn DisjointSets.has(self, key: K) -> Bool {
+  claim result == @state().has(key)
+
+  @groups.keys.has(key)
+}
 
 // A key that hasn't been added is in no group, so it isn't together with any key, even itself.
 pub fn DisjointSets.are_together(self, first: K, second: K) -> Bool {
+  claim result == @state().are_together(first, second)
+
   @groups.root(first) is some(root) and @groups.root(second) == root
 }
 
 // Returns the number of keys in the key's group.
 pub fn DisjointSets.group_size(self, key: K) -> Size? {
-  @groups.forest.tree_size(try @groups.root(key))
+  claim (result is not none) == @state().has(key)
+  claim if result is some(size) {
+    size == @state().keys.count(other => @state().are_together(key, other))
+  }
+
+  @groups.group_size(try @groups.root(key))
 }
 
 // Returns the value of the key's group, without copying it.
 pub fn DisjointSets.value(self, key: K) -> read V? {
   from self
+  claim (result is not none) == @state().has(key)
+  claim if result is some(found) { identical(some(found), @state().value(key)) }
 
   @groups.value(try @groups.root(key))
 }
@@ -114,6 +169,8 @@ pub fn DisjointSets.value(self, key: K) -> read V? {
 // until the group changes.
 pub fn DisjointSets.representative(self, key: K) -> read K? {
   from self
+  claim (result is not none) == @state().has(key)
+  claim if result is some(found) { @state().are_together(key, found) }
 
   @groups.keys.key_at(try @groups.root(key))
 }
@@ -138,9 +195,7 @@ pub fn DisjointSets.is_open(self, checkpoint: Checkpoint<K, V>) -> Bool {
 // Restores the keys, groups and values to what they were at the checkpoint. It stays open, so that
 // you can try something else from there, and those inside it become stale.
 pub fn DisjointSets.roll_back(edit self, checkpoint: Checkpoint<K, V>) fails StaleCheckpoint {
-  claim if succeeds {
-    identical(some(@groups.state()), (old self).saved(checkpoint))
-  }
+  claim if succeeds { identical(some(@state()), (old self).saved(checkpoint)) }
 
   if not @is_open(checkpoint) { fail StaleCheckpoint {} }
 
@@ -149,7 +204,7 @@ pub fn DisjointSets.roll_back(edit self, checkpoint: Checkpoint<K, V>) fails Sta
   while @log.size > log_size {
     invariant log_size <= @log.size <= old @log.size and identical(@past, (old @past)[..@log.size])
     invariant identical(@log, (old @log)[..@log.size])
-    invariant identical(@groups.state(), state_at(old @past, (old @groups).state(), @log.size))
+    invariant identical(@groups.state(), state_at(old @past, (old self).state(), @log.size))
 
     change = @log.pop() else panic("the log is longer than a size")
     @groups.undo(change, proof_only(@past[@log.size]))
@@ -189,10 +244,13 @@ pub fn DisjointSets.attempt<K, V, R, E>(
   outcome
 }
 
+// The keys, groups and values.
+internal spec fn DisjointSets.state(self) -> State<K, V> { @groups.state() }
+
 // The groups that rolling back to a checkpoint would restore, or none if it's stale.
-spec fn DisjointSets.saved(self, checkpoint: Checkpoint<K, V>) -> State<K, V>? {
+internal spec fn DisjointSets.saved(self, checkpoint: Checkpoint<K, V>) -> State<K, V>? {
   if @is_open(checkpoint) {
-    state_at(@past, @groups.state(), @marks[checkpoint.depth].log_size)
+    state_at(@past, @state(), @marks[checkpoint.depth].log_size)
   } else {
     none
   }

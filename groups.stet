@@ -1,6 +1,6 @@
 // The keys, their groups and each group's value, as they are at one moment.
 
-import ./forest { Forest, Link }
+import ./forest { Forest, Link, relinked }
 
 // A key's position in `keys` is its node in `forest` and its index in `values`. A group is known by
 // its root node, and only a root has a value.
@@ -19,6 +19,7 @@ pub type Change<V: Owned> = added | joined(Link, V, V)
 pub fn Groups.new() -> Groups<K, V> { Groups { keys: Set(), forest: Forest.new(), values: [] } }
 
 pub fn Groups.root(self, key: K) -> u32? {
+  claim result == @state().root(key)
   claim if result is some(root) { @forest.is_root(root) }
 
   @forest.root(u32(try @keys.position(key)))
@@ -26,8 +27,17 @@ pub fn Groups.root(self, key: K) -> u32? {
 
 pub fn Groups.value(self, root: u32) -> read V {
   proved require @forest.is_root(root)
+  claim identical(some(result), @values[root])
 
   @values[root] else panic("a root has a value")
+}
+
+pub fn Groups.group_size(self, root: u32) -> Size {
+  proved require @forest.is_root(root)
+  claim result == @state().keys.count(key => @state().root(key) == root)
+
+  prove every node, key in @state().keys { @state().root(key) == @forest.roots[node] }
+  @forest.tree_size(root)
 }
 
 // Returns false, and changes nothing, if the key is already here.
@@ -37,6 +47,12 @@ pub fn Groups.add(edit self, take key: K, take value: V) -> Bool {
     @state().follows((old self).state(), :added)
   } else {
     identical(@state(), (old self).state())
+  }
+
+  claim if result {
+    identical(@state().keys, (old self).state().keys + [key])
+      and @forest.roots == old @forest.roots + [u32(old @keys.size)]
+      and identical(@values, old @values + [some(value)])
   }
 
   if not @keys.put(key) { return false }
@@ -49,6 +65,11 @@ pub fn Groups.add(edit self, take key: K, take value: V) -> Bool {
 pub fn Groups.join(edit self, first: u32, second: u32, take merged: V) -> Change<V> {
   proved require @forest.is_root(first) and @forest.is_root(second) and first != second
   claim @state().follows((old self).state(), result)
+  claim result is :joined(link, _, _)
+    and (link == Link { child: first, parent: second }
+      or link == Link { child: second, parent: first })
+    and @forest.roots == relinked(old @forest.roots, link)
+    and identical(@values[link.parent], some(merged))
 
   link = @forest.link(first, second)
   child_value = @values[link.child].take() else panic("a root has a value")
@@ -84,6 +105,20 @@ pub spec data State<K: Key + Copy, V: Owned> { keys: List<K>, forest: Forest, va
 pub spec fn Groups.state(self) -> State<K, V> {
   State { keys: @keys.keys(), forest: @forest, values: @values }
 }
+
+pub spec fn State.root(self, key: K) -> u32? { @forest.roots.get(try @keys.find(key)) }
+
+pub spec fn State.has(self, key: K) -> Bool { @root(key) is not none }
+
+pub spec fn State.are_together(self, first: K, second: K) -> Bool {
+  @has(first) and @root(first) == @root(second)
+}
+
+pub spec fn State.is_with_either(self, key: K, first: K, second: K) -> Bool {
+  @are_together(key, first) or @are_together(key, second)
+}
+
+pub spec fn State.value(self, key: K) -> V? { try @values.get(try @root(key)) }
 
 // Whether making this change to `earlier` gave this state.
 pub spec fn State.follows(self, earlier: State<K, V>, change: Change<V>) -> Bool {
