@@ -19,9 +19,14 @@ pub type DisjointSets<K: Key + Copy, V: Owned> {
   claim is_history(@past, @log, @groups.state())
   claim every mark in @marks { mark.log_size <= @log.size and mark.id < @next_id }
   claim every inner in 0..@marks.size {
-    every outer in 0..inner { @marks[outer].log_size <= @marks[inner].log_size }
+    every outer in 0..inner {
+      @marks[outer].log_size <= @marks[inner].log_size and @marks[outer].id < @marks[inner].id
+    }
   }
   claim if @marks.is_empty() { @log.is_empty() }
+  // A checkpoint that has been given out never comes to stand for another state. It can only become
+  // stale, and then it stays so. `attempt` is left out since its closure could do anything.
+  claim every pub method except [attempt] { @keeps_checkpoints_of(old self) }
 
 type Mark { id: Int, log_size: Size }
 
@@ -63,6 +68,7 @@ pub fn DisjointSets.add(edit self, take key: K, take value: V) fails DuplicateKe
 
   claim fails == was.has(key)
   claim if fails { identical(@state(), was) }
+  claim @marks == old @marks
 
   // The key is alone with its value, and the other keys are as they were.
   claim if succeeds {
@@ -97,6 +103,7 @@ pub fn DisjointSets.union<K, V, E>(
   claim if was.are_together(first, second) { succeeds }
   claim if succeeds { result == not was.are_together(first, second) }
   claim if fails or not result { identical(self, old self) }
+  claim @marks == old @marks
 
   // The two groups become one, and no other keys are joined or parted.
   claim if succeeds {
@@ -182,6 +189,12 @@ pub fn DisjointSets.group_count(self) -> Size { @groups.forest.tree_count }
 // Opens a checkpoint, inside any that are open already. While one is open, each change takes a
 // little memory and keeps the values that it replaced, so release it when you've finished.
 pub fn DisjointSets.checkpoint(edit self) -> Checkpoint<K, V> {
+  claim identical(@state(), (old self).state()) and identical(@saved(result), some(@state()))
+  claim @has_given(result) and not (old self).has_given(result)
+  claim every other: Checkpoint<K, V> {
+    @is_open(other) == ((old self).is_open(other) or other == result)
+  }
+
   checkpoint = Checkpoint<K, V> { depth: @marks.size, id: @next_id }
   @marks.push(Mark { id: @next_id, log_size: @log.size })
   @next_id += 1
@@ -195,7 +208,19 @@ pub fn DisjointSets.is_open(self, checkpoint: Checkpoint<K, V>) -> Bool {
 // Restores the keys, groups and values to what they were at the checkpoint. It stays open, so that
 // you can try something else from there, and those inside it become stale.
 pub fn DisjointSets.roll_back(edit self, checkpoint: Checkpoint<K, V>) fails StaleCheckpoint {
+  claim fails == not (old self).is_open(checkpoint)
+  claim if fails { identical(self, old self) }
   claim if succeeds { identical(some(@state()), (old self).saved(checkpoint)) }
+  claim if succeeds {
+    every other: Checkpoint<K, V> {
+      @is_open(other) == ((old self).is_open(other) and other.id <= checkpoint.id)
+    }
+  }
+
+  // It undoes each change since the checkpoint once, and does no other undoing.
+  claim if succeeds {
+    Groups.undo.calls.size == old @log.size - (old @marks)[checkpoint.depth].log_size
+  }
 
   if not @is_open(checkpoint) { fail StaleCheckpoint {} }
 
@@ -215,6 +240,15 @@ pub fn DisjointSets.roll_back(edit self, checkpoint: Checkpoint<K, V>) fails Sta
 // Keeps the changes since the checkpoint, and makes it and those inside it stale. Rolling back to
 // an earlier checkpoint still undoes those changes.
 pub fn DisjointSets.release(edit self, checkpoint: Checkpoint<K, V>) fails StaleCheckpoint {
+  claim fails == not (old self).is_open(checkpoint)
+  claim if fails { identical(self, old self) }
+  claim identical(@state(), (old self).state())
+  claim if succeeds {
+    every other: Checkpoint<K, V> {
+      @is_open(other) == ((old self).is_open(other) and other.id < checkpoint.id)
+    }
+  }
+
   if not @is_open(checkpoint) { fail StaleCheckpoint {} }
 
   @marks.truncate(checkpoint.depth)
@@ -246,6 +280,19 @@ pub fn DisjointSets.attempt<K, V, R, E>(
 
 // The keys, groups and values.
 internal spec fn DisjointSets.state(self) -> State<K, V> { @groups.state() }
+
+// Whether the checkpoint is old enough to have come from these sets.
+internal spec fn DisjointSets.has_given(self, checkpoint: Checkpoint<K, V>) -> Bool {
+  checkpoint.id < @next_id
+}
+
+internal spec fn DisjointSets.keeps_checkpoints_of(self, earlier: DisjointSets<K, V>) -> Bool {
+  @next_id >= earlier.next_id and every checkpoint: Checkpoint<K, V> {
+    if earlier.has_given(checkpoint) and @is_open(checkpoint) {
+      earlier.is_open(checkpoint) and identical(@saved(checkpoint), earlier.saved(checkpoint))
+    }
+  }
+}
 
 // The groups that rolling back to a checkpoint would restore, or none if it's stale.
 internal spec fn DisjointSets.saved(self, checkpoint: Checkpoint<K, V>) -> State<K, V>? {

@@ -1,0 +1,134 @@
+// Laws about several calls, in terms of what a user can see. This file is only here for its proofs,
+// and the package's users can't import it.
+import ./disjoint { Checkpoint, DisjointSets }
+
+pub type Sets = DisjointSets<Text, Int>
+pub type Point = Checkpoint<Text, Int>
+
+pub type Step = add(Text, Int) | union(Text, Text) | checkpoint | roll_back(Point) | release(Point)
+
+pub data Overflow {}
+pub data Abandoned {}
+
+// It's a merge that can fail, and whose arguments can't be swapped.
+fn difference(first: Int, second: Int) -> Int { first.checked_sub(second) else fail Overflow {} }
+
+// Takes a step, and carries on if it's refused.
+fn take_step(edit sets: Sets, step: Step) {
+  {
+    match step {
+      :add(key, value) => sets.add(key, value)
+      :union(first, second) => _ = sets.union(first, second, difference)
+      :checkpoint => _ = sets.checkpoint()
+      :roll_back(point) => sets.roll_back(point)
+      :release(point) => sets.release(point)
+    }
+  } catch _ {}
+}
+
+// Whatever is done after a checkpoint, a rollback to it that isn't refused restores every answer.
+pub fn change_and_roll_back(edit sets: Sets, steps: [Step]) {
+  claim if succeeds { identical(sets.state(), (old sets).state()) }
+  claim if succeeds {
+    every key: Text {
+      sets.has(key) == (old sets).has(key)
+        and sets.value(key) == (old sets).value(key)
+        and sets.group_size(key) == (old sets).group_size(key)
+        and every other: Text {
+          sets.are_together(key, other) == (old sets).are_together(key, other)
+        }
+    }
+  }
+
+  start = sets.checkpoint()
+  for step in steps {
+    invariant sets.has_given(start)
+    invariant if sets.is_open(start) { identical(sets.saved(start), some((old sets).state())) }
+
+    take_step(edit sets, step)
+  }
+
+  sets.roll_back(start)
+}
+
+// A stale checkpoint never opens again.
+pub fn change_after_stale(edit sets: Sets, point: Point, steps: [Step]) {
+  claim if is_stale(old sets, point) { not sets.is_open(point) }
+
+  for step in steps {
+    invariant if is_stale(old sets, point) { is_stale(sets, point) }
+
+    take_step(edit sets, step)
+  }
+}
+
+// An attempt that fails with its work's failure leaves the keys, groups and values as they were.
+pub fn abandon_steps(edit sets: Sets, steps: [Step]) {
+  claim if fails Abandoned(_) { identical(sets.state(), (old sets).state()) }
+
+  sets.attempt((edit trial) => abandon_after(edit trial, steps))
+}
+
+fn abandon_after(edit sets: Sets, steps: [Step]) {
+  claim sets.keeps_checkpoints_of(old sets)
+
+  for step in steps {
+    invariant sets.keeps_checkpoints_of(old sets)
+
+    take_step(edit sets, step)
+  }
+
+  fail Abandoned {}
+}
+
+// Keys are together exactly when a chain of unions connects them. The ends of each union are
+// together, and so are those of a chain, by the lemma below. And if no chain leads from one key to
+// another, take as `side` all that a chain does reach. No union crosses it, so no group does.
+pub fn union_all(edit sets: Sets, pairs: [(Text, Text)], side: Set<Text>) {
+  claim if succeeds {
+    every pair in pairs { sets.state().are_together(pair.0, pair.1) }
+  }
+
+  claim if no_group_crosses(old sets, side) and no_pair_crosses(pairs, side) {
+    no_group_crosses(sets, side)
+  }
+
+  for at, (first, second) in pairs {
+    invariant every pair in pairs[..at] { sets.state().are_together(pair.0, pair.1) }
+    invariant if no_group_crosses(old sets, side) and no_pair_crosses(pairs, side) {
+      no_group_crosses(sets, side)
+    }
+
+    sets.union(first, second, difference)
+  }
+}
+
+pub proof fn together_is_an_equivalence(sets: Sets, a: Text, b: Text, c: Text) {
+  claim sets.are_together(a, a) == sets.has(a)
+  claim sets.are_together(a, b) == sets.are_together(b, a)
+  claim if sets.are_together(a, b) and sets.are_together(b, c) { sets.are_together(a, c) }
+}
+
+// A group has one value and one representative.
+pub proof fn a_group_agrees(sets: Sets, a: Text, b: Text) {
+  claim if sets.are_together(a, b) { sets.value(a) == sets.value(b) }
+  claim if sets.has(a) {
+    sets.are_together(a, b) == (sets.representative(a) == sets.representative(b))
+  }
+}
+
+spec fn is_stale(sets: Sets, point: Point) -> Bool {
+  sets.has_given(point) and not sets.is_open(point)
+}
+
+spec fn no_pair_crosses(pairs: [(Text, Text)], side: Set<Text>) -> Bool {
+  every pair in pairs { side.has(pair.0) == side.has(pair.1) }
+}
+
+spec fn no_group_crosses(sets: Sets, side: Set<Text>) -> Bool {
+  every a: Text {
+    every b: Text {
+      if sets.state().are_together(a, b) { side.has(a) == side.has(b) }
+    }
+  }
+}
