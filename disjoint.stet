@@ -3,6 +3,9 @@
 
 pub module
 
+// A panic in the middle of a change would leave the sets half changed.
+must only panic explicitly
+
 import ./groups { Change, Groups, State }
 
 pub type DisjointSets<K: Key + Copy, V: Owned> {
@@ -231,7 +234,7 @@ pub fn DisjointSets.roll_back(edit self, checkpoint: Checkpoint<K, V>) fails Sta
     invariant identical(@log, (old @log)[..@log.size])
     invariant identical(@groups.state(), state_at(old @past, (old self).state(), @log.size))
 
-    change = @log.pop() else panic("the log is longer than a size")
+    change = @log.pop() else panic("the log has more than log_size changes")
     @groups.undo(change, proof_only(@past[@log.size]))
     @past = proof_only(@past[..@log.size])
   }

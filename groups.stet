@@ -72,9 +72,15 @@ pub fn Groups.join(edit self, first: u32, second: u32, take merged: V) -> Change
     and identical(@values[link.parent], some(merged))
 
   link = @forest.link(first, second)
-  child_value = @values[link.child].take() else panic("a root has a value")
-  parent_value = replace(edit @values[link.parent], merged) else panic("a root has a value")
+  child_value = replace_value(edit @values, link.child, none)
+  parent_value = replace_value(edit @values, link.parent, merged)
   :joined(link, child_value, parent_value)
+}
+
+// Returns the value that a root had.
+fn replace_value<V: Owned>(edit values: List<V?>, root: u32, take value: V?) -> V {
+  edit slot = values.get(root) else panic("each node has a place in values")
+  replace(edit slot, value) else panic("a root has a value")
 }
 
 // Undoes the latest change that hasn't been undone yet.
