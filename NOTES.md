@@ -15,3 +15,11 @@
 5. A call that's refused, a merge that fails and a union of keys that are already together change
    nothing.
 6. A lookup takes logarithmic time, and a rollback costs only as much as the changes that it undoes.
+
+## Other rules
+- `UnknownKey` says whether a union's first or second key is unknown. If both are, it's the first.
+- If an attempt's closure releases or rolls back to a checkpoint from before the attempt, the sets
+  stay as the closure left them, and `attempt` fails with `StaleCheckpoint`, whatever the closure
+  returned or failed with.
+- A copy of the sets has the checkpoints that were open when it was made. Those that either opens
+  afterward belong to that one alone.
