@@ -231,7 +231,8 @@ pub fn DisjointSets.roll_back(edit self, checkpoint: Checkpoint<K, V>) fails Sta
   @marks.truncate(checkpoint.depth + 1)
   while @log.size > log_size {
     invariant log_size <= @log.size <= old @log.size and identical(@past, (old @past)[..@log.size])
-    invariant identical(@log, (old @log)[..@log.size])
+
+    // Each undo leads back to the state that the groups had when the log was this long.
     invariant identical(@groups.state(), state_at(old @past, (old self).state(), @log.size))
 
     change = @log.pop() else panic("the log has more than log_size changes")

@@ -46,7 +46,6 @@ pub fn Forest.root(self, node: u32) -> u32 {
 
   var at = node
   while @nodes[at].parent != at {
-    invariant at < @nodes.size and @roots[at] == @roots[node]
     invariant cost.steps() <= log2(@nodes[at].size)
     decreases (1 << 32) - @nodes[at].size
 

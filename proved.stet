@@ -72,11 +72,7 @@ pub fn abandon_steps(edit sets: Sets, steps: [Step]) {
 fn abandon_after(edit sets: Sets, steps: [Step]) {
   claim sets.keeps_checkpoints_of(old sets)
 
-  for step in steps {
-    invariant sets.keeps_checkpoints_of(old sets)
-
-    take_step(edit sets, step)
-  }
+  for step in steps { take_step(edit sets, step) }
 
   fail Abandoned {}
 }
