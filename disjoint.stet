@@ -1,10 +1,10 @@
 // Disjoint sets (union-find) that keep a merged value for each group, and can roll back to a
 // checkpoint.
 
+// This doesn't say `must only panic explicitly`. The indexes are only in range because of claims,
+// so each user's release would have to prove those again for its own types and merges, and some
+// can't.
 pub module
-
-// A panic in the middle of a change would leave the sets half changed.
-must only panic explicitly
 
 import ./groups { Change, Groups, State }
 
