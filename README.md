@@ -64,4 +64,4 @@ The proofs are checked for Int and Text keys with Int values, and for the merges
 - `attempt`, apart from a proof that it undoes a closure that makes any of the calls above and then fails.
 - The time that hashing and undoing take.
 
-tests/model.tests compares the package with a slow model on random steps. That each group's root has a value is proved, and also checked at run time.
+tests/model.tests compares the package with a slow model on random steps. Indexes, and that each group has a value, are also checked at run time.
