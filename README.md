@@ -46,7 +46,7 @@ A lookup or a union hashes its keys and follows at most log2(group size) links f
 
 While a checkpoint is open, each union keeps the two values that it replaced, so release checkpoints that you've finished with. The package never copies a value, but `merge` only reads its arguments, so hold large parts that a merged value shares in a `Frozen`. Like a Set, the sets hold at most 2^32 - 1 keys.
 
-test/scale.stet prints timings. With a million Int keys, one machine took about 40 ns for a union, 110 ns for a random lookup in the deepest possible tree, and 10 ns to undo a union.
+test/scale.stet prints timings. With a million Int keys, one machine took about 50 ns for a union, 120 ns for a random lookup in the deepest possible tree, and 10 ns to undo a union.
 
 ## What's proved
 - A new key is alone with its value. A union joins its two groups and no others, so keys are together exactly when a chain of unions connects them.
@@ -54,7 +54,7 @@ test/scale.stet prints timings. With a million Int keys, one machine took about 
 - Rolling back restores the keys, groups and values that there were at the checkpoint, whatever was added, joined, released or rolled back in between.
 - A rollback or a release is refused exactly when its checkpoint is stale. Each makes just the checkpoints stale that the table says, and a stale one never opens again.
 - A refused `add`, `union`, `roll_back` or `release`, a failed merge, and a union of keys that are already together leave the keys, groups and values as they were.
-- The walk from a key to its group's root takes at most log2(group size) steps, and a rollback undoes each change since the checkpoint once.
+- The walk from a key to its group's root follows at most log2(group size) links, and a rollback undoes each change since the checkpoint once.
 
 The proofs are checked for Int and Text keys with Int values, and for the merges in this folder. proved.stet has the laws about several calls.
 

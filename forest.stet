@@ -3,8 +3,6 @@
 // Paths are never compressed. That keeps a lookup from writing, so a link is the only change to a
 // tree, and cutting that one link undoes it.
 
-import cost
-
 // A root is its own parent. `size` counts the node and all that are below it. A Set holds fewer
 // than 2^32 keys, so both numbers fit.
 type Node { parent: u32, size: u32 }
@@ -42,18 +40,23 @@ pub fn Forest.new() -> Forest {
 pub fn Forest.root(self, node: u32) -> u32 {
   proved require node < @roots.size
   claim result == @roots[node] and @is_root(result)
-  claim cost.steps() <= log2(@roots.count_of(@roots[node]))
+  claim terminates
+
+  // It follows at most log2(the tree's size) links.
+  claim Forest.parent.calls.size <= log2(@roots.count_of(@roots[node]))
 
   var at = node
   while @nodes[at].parent != at {
-    invariant cost.steps() <= log2(@nodes[at].size)
+    invariant Forest.parent.calls.size <= log2(@nodes[at].size)
     decreases (1 << 32) - @nodes[at].size
 
-    at = @nodes[at].parent
+    at = @parent(at)
   }
 
   at
 }
+
+fn Forest.parent(self, node: u32) -> u32 { @nodes[node].parent }
 
 pub fn Forest.tree_size(self, root: u32) -> Size {
   proved require @is_root(root)
