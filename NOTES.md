@@ -1,10 +1,11 @@
 # Notes
 
 ## Open questions
-- **Should a checkpoint from another `DisjointSets` be refused?** SPEC.md only speaks of stale ones.
-  Telling two values apart takes a random number, and so a port that every user would have to grant.
-  For now the compiler refuses a checkpoint whose key or value type differs, and one from sets of
-  the same types is taken for this value's checkpoint of the same number, if that's open.
+- **Is it all right that `checkpoint` needs the grant `may use Random`?** A copy of the sets is the
+  same value as the original, so only something from outside can make their next checkpoints differ.
+  Without that, one's checkpoint silently rolled the other back. So each checkpoint now has a random
+  stamp, and a program that calls `checkpoint` has to add that line when it upgrades. One that only
+  uses `attempt` doesn't. The other ways are to forbid copies, or to drop the rule about them below.
 
 ## Rules that must always hold
 1. Two keys are together exactly when a chain of unions that haven't been rolled back connects them.
@@ -22,4 +23,4 @@
   stay as the closure left them, and `attempt` fails with `StaleCheckpoint`, whatever the closure
   returned or failed with.
 - A copy of the sets has the checkpoints that were open when it was made. Those that either opens
-  afterward belong to that one alone.
+  afterward belong to that one alone. Other sets refuse them with `StaleCheckpoint`.

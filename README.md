@@ -1,7 +1,7 @@
 # disjoint
 Disjoint sets (union-find) that keep a merged value for each group, and can roll back to an earlier checkpoint. A type checker can try a unification and abandon it, and a circuit editor can track connected pins and their load, with undo.
 
-Add it to a project with `stet add PATH_TO_THIS_FOLDER local/disjoint`, and then:
+Add it to a project with `stet add PATH_TO_THIS_FOLDER local/disjoint`. If you call `checkpoint`, also put `may use Random` below its entry in package.stet. Then:
 
 ```stet
 import local/disjoint { DisjointSets }
@@ -39,7 +39,7 @@ demo/main.stet has a longer example, with a type checker that picks an overload.
 | `is_open(checkpoint)` | Is false once it's stale. `roll_back` and `release` then fail with `StaleCheckpoint`. |
 | `attempt((edit trial) => …)` | Runs the closure inside a checkpoint of its own, and rolls back if the closure fails. |
 
-Use a checkpoint only with the sets that it came from. One from other sets of the same types isn't recognized as foreign.
+A checkpoint belongs to the sets that opened it, and to copies of them that are made while it's open. Other sets refuse it as stale. They tell by a random stamp, so the chance of a mistake is about 1 in 2^63. No call but `checkpoint` uses Random.
 
 ## Costs
 A lookup or a union hashes its keys and follows at most log2(group size) links for each. A checkpoint takes constant time, and a rollback takes constant time for each change that it undoes. Those times are amortized, and leave out `merge` and dropping values.

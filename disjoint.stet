@@ -31,14 +31,16 @@ pub type DisjointSets<K: Key + Copy, V: Owned> {
   // stale, and then it stays so. `attempt` is left out since its closure could do anything.
   claim every pub method except [attempt] { @keeps_checkpoints_of(old self) }
 
-type Mark { id: Int, log_size: Size }
+// The id tells a checkpoint from the others of these sets. A copy of the sets goes on to use the
+// same ids, so it takes the stamp, which is random, to tell it from those of other sets.
+type Mark { id: Int, stamp: Int, log_size: Size }
 
 // Names a state that the sets can return to. It's open until it's released, or until an earlier
 // checkpoint is released or rolled back to, and from then on it's stale.
 //
-// K and V keep it from being used with sets of other types, but nothing ties it to one value, so
-// use it only with the sets that it came from.
-pub type Checkpoint<K, V> { depth: Size, id: Int }
+// It belongs to the sets that opened it, and to copies of them that are made while it's open. Other
+// sets refuse it as stale.
+pub type Checkpoint<K, V> { depth: Size, id: Int, internal stamp: Int }
 
 pub data StaleCheckpoint {}
 
@@ -191,21 +193,30 @@ pub fn DisjointSets.group_count(self) -> Size { @groups.forest.tree_count }
 
 // Opens a checkpoint, inside any that are open already. While one is open, each change takes a
 // little memory and keeps the values that it replaced, so release it when you've finished.
-pub fn DisjointSets.checkpoint(edit self) -> Checkpoint<K, V> {
+pub fn DisjointSets.checkpoint(edit self) -> Checkpoint<K, V> uses Random {
   claim identical(@state(), (old self).state()) and identical(@saved(result), some(@state()))
   claim @has_given(result) and not (old self).has_given(result)
   claim every other: Checkpoint<K, V> {
     @is_open(other) == ((old self).is_open(other) or other == result)
   }
 
-  checkpoint = Checkpoint<K, V> { depth: @marks.size, id: @next_id }
-  @marks.push(Mark { id: @next_id, log_size: @log.size })
+  // Its stamp is a new draw from 2^63 - 1 numbers.
+  claim any Random.below(count) returned drawn { count == (1 << 63) - 1 and result.stamp == drawn }
+
+  @open_checkpoint(Random.below(Int.max_value()))
+}
+
+fn DisjointSets.open_checkpoint(edit self, stamp: Int) -> Checkpoint<K, V> {
+  checkpoint = Checkpoint<K, V> { depth: @marks.size, id: @next_id, stamp }
+  @marks.push(Mark { id: @next_id, stamp, log_size: @log.size })
   @next_id += 1
   checkpoint
 }
 
 pub fn DisjointSets.is_open(self, checkpoint: Checkpoint<K, V>) -> Bool {
-  checkpoint.depth < @marks.size and @marks[checkpoint.depth].id == checkpoint.id
+  @marks.get(checkpoint.depth) is some(mark)
+    and mark.id == checkpoint.id
+    and mark.stamp == checkpoint.stamp
 }
 
 // Restores the keys, groups and values to what they were at the checkpoint. It stays open, so that
@@ -271,7 +282,8 @@ pub fn DisjointSets.attempt<K, V, R, E>(
   edit self,
   work: fn(edit DisjointSets<K, V>) -> R fails E,
 ) -> ignorable R fails StaleCheckpoint | E {
-  start = @checkpoint()
+  // No caller gets this checkpoint, so it needs no random stamp, and `attempt` needs no grant.
+  start = @open_checkpoint(-1)
   outcome = work(edit self) catch failure {
     @roll_back(start)
     @release(start)

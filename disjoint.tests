@@ -170,12 +170,63 @@ test "a stale checkpoint is refused, even when a new one has taken its place" {
 
   for _ in 0..2 { _ = sets.checkpoint() }
   sets.union("a", "b", joined)
-  before = everything(sets)
+  expect_refused(edit sets, inner)
+}
 
-  expect not sets.is_open(inner)
-  expect sets.roll_back(inner) fails StaleCheckpoint {}
-  expect sets.release(inner) fails StaleCheckpoint {}
+fn expect_refused(edit sets: DisjointSets<Text, Text>, checkpoint: Checkpoint<Text, Text>) {
+  before = everything(sets)
+  expect not sets.is_open(checkpoint)
+  expect sets.roll_back(checkpoint) fails StaleCheckpoint {}
+  expect sets.release(checkpoint) fails StaleCheckpoint {}
   expect everything(sets) == before
+}
+
+test "a copy has the checkpoints that were open, and closes them by itself" {
+  var original = letters("ab")
+  start = original.checkpoint()
+  original.union("a", "b", joined)
+  var duplicate = copy original
+
+  duplicate.roll_back(start)
+  duplicate.release(start)
+  expect duplicate.value("a") == "a" and not duplicate.is_open(start)
+  expect original.value("a") == "ab" and original.is_open(start)
+}
+
+test "a checkpoint that's opened after a copy belongs to the sets that opened it" {
+  var original = letters("ab")
+  var duplicate = copy original
+  (of_original, of_duplicate) = (original.checkpoint(), duplicate.checkpoint())
+  original.union("a", "b", joined)
+  duplicate.union("b", "a", joined)
+
+  expect_refused(edit duplicate, of_original)
+  expect_refused(edit original, of_duplicate)
+  expect original.is_open(of_original) and duplicate.is_open(of_duplicate)
+}
+
+test "a checkpoint from unrelated sets is refused" {
+  var ours = letters("ab"), theirs = letters("xy")
+  _ = ours.checkpoint()
+  expect_refused(edit ours, theirs.checkpoint())
+}
+
+test "going back to an earlier copy doesn't revive a stale checkpoint" {
+  var sets = letters("ab")
+  backup = copy sets
+  stale = sets.checkpoint()
+  sets.release(stale)
+
+  sets = backup
+  _ = sets.checkpoint()
+  expect_refused(edit sets, stale)
+}
+
+test "a copy's checkpoint isn't taken for an attempt's own" {
+  var sets = letters("ab")
+  var duplicate = copy sets
+  of_duplicate = duplicate.checkpoint()
+  sets.attempt((edit trial) => expect_refused(edit trial, of_duplicate))
 }
 
 expect "{StaleCheckpoint {}}" == "the checkpoint is no longer open"

@@ -62,6 +62,25 @@ pub fn change_after_stale(edit sets: Sets, point: Point, steps: [Step]) {
   }
 }
 
+pub data Copied { duplicate: Sets, of_original: Point, of_duplicate: Point }
+
+// A copy has the checkpoints that were open. If each then opens one, the other refuses it, unless
+// they happen to draw the same stamp.
+pub fn copy_and_open_on_each(edit original: Sets) -> Copied {
+  claim every point: Point {
+    if (old original).is_open(point) { original.is_open(point) and result.duplicate.is_open(point) }
+  }
+
+  claim original.is_open(result.of_original) and result.duplicate.is_open(result.of_duplicate)
+  claim if result.of_original.stamp != result.of_duplicate.stamp {
+    not original.is_open(result.of_duplicate) and not result.duplicate.is_open(result.of_original)
+  }
+
+  var duplicate = copy original
+  (of_original, of_duplicate) = (original.checkpoint(), duplicate.checkpoint())
+  Copied { duplicate, of_original, of_duplicate }
+}
+
 // An attempt that fails with its work's failure leaves the keys, groups and values as they were.
 pub fn abandon_steps(edit sets: Sets, steps: [Step]) {
   claim if fails Abandoned(_) { identical(sets.state(), (old sets).state()) }
