@@ -84,6 +84,10 @@ pub fn DisjointSets.add(edit self, take key: K, take value: V) fails DuplicateKe
     }
   }
 
+  claim every other: K {
+    other == key or identical(@state().representative(other), was.representative(other))
+  }
+
   if not @groups.add(key, value) { fail DuplicateKey {} }
   if not @marks.is_empty() {
     @log.push(:added)
@@ -129,6 +133,12 @@ pub fn DisjointSets.union<K, V, E>(
         if was.is_with_either(key, first, second) { some(merge(a, b)) } else { was.value(key) },
       )
     }
+  }
+
+  // The other groups keep their representatives too.
+  claim every key: K {
+    was.is_with_either(key, first, second)
+      or identical(@state().representative(key), was.representative(key))
   }
 
   first_root = @groups.root(first) else fail UnknownKey.first
@@ -182,7 +192,9 @@ pub fn DisjointSets.value(self, key: K) -> read V? {
 pub fn DisjointSets.representative(self, key: K) -> read K? {
   from self
   claim (result is not none) == @state().has(key)
-  claim if result is some(found) { @state().are_together(key, found) }
+  claim if result is some(found) {
+    @state().are_together(key, found) and identical(some(found), @state().representative(key))
+  }
 
   @groups.keys.key_at(try @groups.root(key))
 }

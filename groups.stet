@@ -126,6 +126,8 @@ pub spec fn State.is_with_either(self, key: K, first: K, second: K) -> Bool {
 
 pub spec fn State.value(self, key: K) -> V? { try @values.get(try @root(key)) }
 
+pub spec fn State.representative(self, key: K) -> K? { @keys.get(try @root(key)) }
+
 // Whether making this change to `earlier` gave this state.
 pub spec fn State.follows(self, earlier: State<K, V>, change: Change<V>) -> Bool {
   size = earlier.forest.roots.size

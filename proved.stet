@@ -1,6 +1,7 @@
 // Laws about several calls, in terms of what a user can see. This file is only here for its proofs,
 // and the package's users can't import it.
 import ./disjoint { Checkpoint, DisjointSets }
+import ./groups { State }
 
 pub type Sets = DisjointSets<Text, Int>
 pub type Point = Checkpoint<Text, Int>
@@ -34,6 +35,7 @@ pub fn change_and_roll_back(edit sets: Sets, steps: [Step]) {
       sets.has(key) == (old sets).has(key)
         and sets.value(key) == (old sets).value(key)
         and sets.group_size(key) == (old sets).group_size(key)
+        and sets.representative(key) == (old sets).representative(key)
         and every other: Text {
           sets.are_together(key, other) == (old sets).are_together(key, other)
         }
@@ -57,6 +59,24 @@ pub fn change_after_stale(edit sets: Sets, point: Point, steps: [Step]) {
 
   for step in steps {
     invariant if is_stale(old sets, point) { is_stale(sets, point) }
+
+    take_step(edit sets, step)
+  }
+}
+
+// A group keeps its representative through any steps that leave the group alone.
+pub fn change_other_groups(edit sets: Sets, key: Text, steps: [Step]) {
+  spec was = (old sets).state()
+  spec is_left_alone = was.has(key) and every step in steps { leaves_alone(step, was, key) }
+
+  claim if is_left_alone { sets.representative(key) == (old sets).representative(key) }
+
+  for step in steps {
+    invariant if is_left_alone {
+      sets.state().representative(key) == was.representative(key) and every other: Text {
+        sets.state().are_together(key, other) == was.are_together(key, other)
+      }
+    }
 
     take_step(edit sets, step)
   }
@@ -134,6 +154,16 @@ pub proof fn a_group_agrees(sets: Sets, a: Text, b: Text) {
 
 spec fn is_stale(sets: Sets, point: Point) -> Bool {
   sets.has_given(point) and not sets.is_open(point)
+}
+
+// A rollback may undo the union that made the group. `change_and_roll_back` says what it restores.
+spec fn leaves_alone(step: Step, state: State<Text, Int>, key: Text) -> Bool {
+  match step {
+    :add(_, _) | :checkpoint | :release(_) => true
+    :union(first, second) =>
+      not state.is_with_either(key, first, second) or state.are_together(first, second)
+    :roll_back(_) => false
+  }
 }
 
 spec fn no_pair_crosses(pairs: [(Text, Text)], side: Set<Text>) -> Bool {

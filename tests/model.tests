@@ -4,7 +4,13 @@ import disjoint { Checkpoint, DisjointSets, DuplicateKey, StaleCheckpoint, Unkno
 import random
 
 data Union { first: Int, second: Int }
-data World { values: Map<Int, Text> = Map(), unions: List<Union> = [] }
+
+data World {
+  values: Map<Int, Text> = Map(),
+  unions: List<Union> = [],
+  // Each key's representative, as the package gave it when the key's group last changed.
+  representatives: Map<Int, Int> = Map(),
+}
 
 // The keys that a chain of unions leads to from this one.
 fn World.group(self, key: Int) -> Set<Int> {
@@ -50,6 +56,7 @@ fn Trial.add(edit self, key: Int) {
   } else {
     @sets.add(key, value)
     @world.values[key] = value
+    @world.representatives[key] = key
   }
 }
 
@@ -67,7 +74,11 @@ fn Trial.union(edit self, first: Int, second: Int, is_refused: Bool) {
     expect @sets.union(first, second, paired)
     merged = paired(@world.values[first], @world.values[second])
     @world.unions.push(Union { first, second })
-    for key in @world.group(first) { @world.values[key] = merged }
+    representative = copy @sets.representative(first) else panic("the key was added")
+    for key in @world.group(first) {
+      @world.values[key] = merged
+      @world.representatives[key] = representative
+    }
   }
 }
 
@@ -118,7 +129,7 @@ fn Trial.expect_agreement(self) {
     expect @sets.group_size(key) == if is_known { some(group.size) } else { none }
     for other in 0..@key_limit { expect @sets.are_together(key, other) == group.has(other) }
 
-    expect (@sets.representative(key) is not none) == is_known
+    expect @sets.representative(key) == @world.representatives.get(key)
     if @sets.representative(key) is some(representative) {
       expect group.has(representative)
       expect group.all(other => @sets.representative(other) == representative)
