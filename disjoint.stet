@@ -63,6 +63,8 @@ UnknownKey is Shown {
 
 pub fn DisjointSets.new() -> DisjointSets<K, V> {
   claim every key: K { not result.state().has(key) }
+  claim result.key_count() == 0 and result.group_count() == 0
+  claim every checkpoint: Checkpoint<K, V> { not result.is_open(checkpoint) }
 
   DisjointSets { groups: Groups.new(), log: [], marks: [], next_id: 0, past: proof_only([]) }
 }
@@ -74,6 +76,8 @@ pub fn DisjointSets.add(edit self, take key: K, take value: V) fails DuplicateKe
   claim fails == was.has(key)
   claim if fails { identical(@state(), was) }
   claim @marks == old @marks
+  claim @key_count() == (old self).key_count() + Int(succeeds)
+  claim @group_count() == (old self).group_count() + Int(succeeds)
 
   // The key is alone with its value, and the other keys are as they were.
   claim if succeeds {
@@ -113,6 +117,8 @@ pub fn DisjointSets.union<K, V, E>(
   claim if succeeds { result == not was.are_together(first, second) }
   claim if fails or not result { identical(self, old self) }
   claim @marks == old @marks
+  claim @key_count() == (old self).key_count()
+  claim @group_count() == (old self).group_count() - Int(succeeds and result)
 
   // The two groups become one, and no other keys are joined or parted.
   claim if succeeds {
@@ -199,9 +205,18 @@ pub fn DisjointSets.representative(self, key: K) -> read K? {
   @groups.keys.key_at(try @groups.root(key))
 }
 
-pub fn DisjointSets.key_count(self) -> Size { @groups.keys.size }
+pub fn DisjointSets.key_count(self) -> Size {
+  claim result == @state().keys.size
 
-pub fn DisjointSets.group_count(self) -> Size { @groups.forest.tree_count }
+  @groups.keys.size
+}
+
+pub fn DisjointSets.group_count(self) -> Size {
+  // Each group has just one key that stands for it.
+  claim result == @state().keys.count(key => @state().representative(key) == key)
+
+  @groups.group_count()
+}
 
 // Opens a checkpoint, inside any that are open already. While one is open, each change takes a
 // little memory and keeps the values that it replaced, so release it when you've finished.

@@ -40,6 +40,14 @@ pub fn Groups.group_size(self, root: u32) -> Size {
   @forest.tree_size(root)
 }
 
+pub fn Groups.group_count(self) -> Size {
+  claim result == @state().keys.count(key => @state().representative(key) == key) by {
+    representatives_are_roots(self)
+  }
+
+  @forest.tree_count
+}
+
 // Returns false, and changes nothing, if the key is already here.
 pub fn Groups.add(edit self, take key: K, take value: V) -> Bool {
   claim result == not (old @keys).has(key)
@@ -151,4 +159,10 @@ pub spec fn State.follows(self, earlier: State<K, V>, change: Change<V>) -> Bool
           node == link.child or node == link.parent or identical(@values[node], value)
         }
     }
+}
+
+proof fn representatives_are_roots<K: Key + Copy, V: Owned>(groups: Groups<K, V>) {
+  claim every node, key in groups.state().keys {
+    (groups.state().representative(key) == key) == (groups.forest.roots[node] == node)
+  }
 }

@@ -31,6 +31,10 @@ fn take_step(edit sets: Sets, step: Step) {
 pub fn change_and_roll_back(edit sets: Sets, steps: [Step]) {
   claim if succeeds { identical(sets.state(), (old sets).state()) }
   claim if succeeds {
+    sets.key_count() == (old sets).key_count() and sets.group_count() == (old sets).group_count()
+  }
+
+  claim if succeeds {
     every key: Text {
       sets.has(key) == (old sets).has(key)
         and sets.value(key) == (old sets).value(key)
