@@ -113,6 +113,7 @@ pub fn DisjointSets.union<K, V, E>(
   spec was = (old self).state()
 
   claim (fails UnknownKey) == not (was.has(first) and was.has(second))
+  claim if fails UnknownKey(which) { (which is :first) == not was.has(first) }
   claim if was.are_together(first, second) { succeeds }
   claim if succeeds { result == not was.are_together(first, second) }
   claim if fails or not result { identical(self, old self) }

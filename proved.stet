@@ -27,6 +27,19 @@ fn take_step(edit sets: Sets, step: Step) {
   } catch _ {}
 }
 
+// A union calls its merge once if the keys are in two groups, with their values in the keys' order,
+// and otherwise never. A function can't count the calls of its own parameter, so this is here.
+pub fn union_once(edit sets: Sets, first: Text, second: Text) {
+  spec was = (old sets).state()
+  spec are_apart = was.has(first) and was.has(second) and not was.are_together(first, second)
+
+  claim difference.calls.size == if are_apart { 1 } else { 0 }
+  claim before difference(a, b) { was.value(first) == a and was.value(second) == b }
+  claim if are_apart { succeeds == (difference returned _) }
+
+  sets.union(first, second, difference)
+}
+
 // Whatever is done after a checkpoint, a rollback to it that isn't refused restores every answer.
 pub fn change_and_roll_back(edit sets: Sets, steps: [Step]) {
   claim if succeeds { identical(sets.state(), (old sets).state()) }

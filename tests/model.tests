@@ -46,6 +46,7 @@ type Trial {
   world: World = World {},
   saved: List<World?> = [],
   add_count: Int = 0,
+  merge_count: Int = 0,
 }
 
 fn Trial.add(edit self, key: Int) {
@@ -60,18 +61,33 @@ fn Trial.add(edit self, key: Int) {
   }
 }
 
+// Makes a union, and counts the calls of its merge.
+fn Trial.try_union(edit self, first: Int, second: Int, is_refused: Bool) -> Bool {
+  @sets.union(first, second, (a, b) => {
+    @merge_count += 1
+    if is_refused { fail Refused {} }
+    paired(a, b)
+  })
+}
+
 fn Trial.union(edit self, first: Int, second: Int, is_refused: Bool) {
+  @merge_count = 0
   if not @world.values.has(first) {
-    expect @sets.union(first, second, paired) fails UnknownKey.first
+    expect @try_union(first, second, is_refused) fails UnknownKey.first
+    expect @merge_count == 0
   } else if not @world.values.has(second) {
-    expect @sets.union(first, second, paired) fails UnknownKey.second
+    expect @try_union(first, second, is_refused) fails UnknownKey.second
+    expect @merge_count == 0
   } else if @world.group(first).has(second) {
-    expect not @sets.union(first, second, paired)
+    expect not @try_union(first, second, is_refused)
+    expect @merge_count == 0
     @world.unions.push(Union { first, second })
   } else if is_refused {
-    expect @sets.union(first, second, (_, _) => fail Refused {}) fails Refused {}
+    expect @try_union(first, second, is_refused) fails Refused {}
+    expect @merge_count == 1
   } else {
-    expect @sets.union(first, second, paired)
+    expect @try_union(first, second, is_refused)
+    expect @merge_count == 1
     merged = paired(@world.values[first], @world.values[second])
     @world.unions.push(Union { first, second })
     representative = copy @sets.representative(first) else panic("the key was added")
