@@ -3,9 +3,7 @@
 // Paths are never compressed. That keeps a lookup from writing, so a link is the only change to a
 // tree, and cutting that one link undoes it.
 
-// A root is its own parent. `size` counts the node and all that are below it. A Set holds fewer
-// than 2^32 keys, so both numbers fit.
-type Node { parent: u32, size: u32 }
+import ./node { Node }
 
 pub type Forest {
   nodes: List<Node>,
@@ -15,16 +13,16 @@ pub type Forest {
 }
   claim @roots.size == @nodes.size and @nodes.size < 1 << 32
   claim every i, node in @nodes {
-    node.parent < @nodes.size and @roots[node.parent] == @roots[i] and node.size >= 1
+    node.parent() < @nodes.size and @roots[node.parent()] == @roots[i] and node.size >= 1
   }
-  claim every root in @roots { root < @nodes.size and @nodes[root].parent == root }
+  claim every root in @roots { root < @nodes.size and @nodes[root].parent() == root }
   // Sizes at least double on the way to a root.
   claim every i, node in @nodes {
-    if node.parent == i { @roots[i] == i } else { 2 * node.size <= @nodes[node.parent].size }
+    if node.parent() == i { @roots[i] == i } else { 2 * node.size <= @nodes[node.parent()].size }
   }
   claim every i, node in @nodes { node.size <= @nodes[@roots[i]].size }
   claim every i, node in @nodes {
-    if node.parent == i { node.size == @roots.count_of(u32(i)) }
+    if node.parent() == i { node.size == @roots.count_of(u32(i)) }
   }
   claim @tree_count == count_roots(@roots)
 
@@ -42,21 +40,21 @@ pub fn Forest.root(self, node: u32) -> u32 {
   claim result == @roots[node] and @is_root(result)
   claim terminates
 
-  // It follows at most log2(the tree's size) links.
-  claim Forest.parent.calls.size <= log2(@roots.count_of(@roots[node]))
+  // It follows at most log2(the tree's size) links, and one more read finds that it's at the root.
+  claim Node.parent.calls.size <= log2(@roots.count_of(@roots[node])) + 1
 
-  var at = node
-  while @nodes[at].parent != at {
-    invariant Forest.parent.calls.size <= log2(@nodes[at].size)
+  var at = node, parent = @nodes[node].parent()
+  while parent != at {
+    invariant Node.parent.calls.size <= log2(@nodes[at].size) + 1
+    invariant at < @nodes.size and parent == @nodes[at].parent() and @roots[at] == @roots[node]
     decreases (1 << 32) - @nodes[at].size
 
-    at = @parent(at)
+    at = parent
+    parent = @nodes[at].parent()
   }
 
   at
 }
-
-fn Forest.parent(self, node: u32) -> u32 { @nodes[node].parent }
 
 pub fn Forest.tree_size(self, root: u32) -> Size {
   proved require @is_root(root)
@@ -72,7 +70,7 @@ pub fn Forest.push(edit self) {
   claim @follows_push(old self)
 
   node = u32(@nodes.size)
-  @nodes.push(Node { parent: node, size: 1 })
+  @nodes.push(Node.alone(node))
   @tree_count += 1
   @roots = proof_only(@roots + [node])
 }
@@ -104,7 +102,7 @@ pub fn Forest.link(edit self, first: u32, second: u32) -> Link {
 
   proof link_moves_counts(@roots, link)
   proof link_takes_a_root(@roots, link, @roots.size)
-  @nodes[link.child].parent = link.parent
+  @nodes[link.child].set_parent(link.parent)
   @nodes[link.parent].size += @nodes[link.child].size
   @tree_count -= 1
   @roots = proof_only(relinked(@roots, link))
@@ -116,7 +114,7 @@ pub fn Forest.cut(edit self, link: Link, earlier: ProofOnly<Forest>) {
   proved require @follows_link(earlier, link)
   claim identical(self, earlier)
 
-  @nodes[link.child].parent = link.child
+  @nodes[link.child].set_parent(link.child)
   @nodes[link.parent].size -= @nodes[link.child].size
   @tree_count += 1
   @roots = proof_only(earlier.roots)
@@ -155,7 +153,7 @@ pub spec fn Forest.follows_link(self, earlier: Forest, link: Link) -> Bool {
     and @tree_count == earlier.tree_count - 1
     and @nodes.size == earlier.nodes.size
     and every i, was in earlier.nodes {
-      @nodes[i].parent == (if i == link.child { link.parent } else { was.parent })
+      @nodes[i].parent() == (if i == link.child { link.parent } else { was.parent() })
         and @nodes[i].size
           == was.size + (if i == link.parent { earlier.nodes[link.child].size } else { 0 })
     }

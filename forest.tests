@@ -8,8 +8,8 @@ fn Forest.height(self) -> Int {
   var height = 0
   for node in 0..@nodes.size {
     var at = node, links = 0
-    while @nodes[at].parent != at {
-      at = @nodes[at].parent
+    while @nodes[at].parent() != at {
+      at = @nodes[at].parent()
       links += 1
     }
 
