@@ -7,6 +7,7 @@
 pub module
 
 import ./groups { Change, Groups, State }
+import ./node { Node }
 
 pub type DisjointSets<K: Key + Copy, V: Owned> {
   groups: Groups<K, V>,
@@ -30,6 +31,10 @@ pub type DisjointSets<K: Key + Copy, V: Owned> {
   // A checkpoint that has been given out never comes to stand for another state. It can only become
   // stale, and then it stays so. `attempt` is left out since its closure could do anything.
   claim every pub method except [attempt] { @keeps_checkpoints_of(old self) }
+  // Only the lookups walk a tree, and each has its own limit.
+  claim every pub method except [union, are_together, group_size, value, representative, attempt] {
+    Node.parent never called
+  }
 
 // The id tells a checkpoint from the others of these sets. A copy of the sets goes on to use the
 // same ids, so it takes the stamp, which is random, to tell it from those of other sets.
@@ -148,6 +153,8 @@ pub fn DisjointSets.union<K, V, E>(
       or identical(@state().representative(key), was.representative(key))
   }
 
+  claim Node.parent.calls.size <= was.lookup_limit(first) + was.lookup_limit(second) except [merge]
+
   first_root = @groups.root(first) else fail UnknownKey.first
   second_root = @groups.root(second) else fail UnknownKey.second
   if first_root == second_root { return false }
@@ -171,6 +178,7 @@ pub fn DisjointSets.has(self, key: K) -> Bool {
 // A key that hasn't been added is in no group, so it isn't together with any key, even itself.
 pub fn DisjointSets.are_together(self, first: K, second: K) -> Bool {
   claim result == @state().are_together(first, second)
+  claim Node.parent.calls.size <= @state().lookup_limit(first) + @state().lookup_limit(second)
 
   @groups.root(first) is some(root) and @groups.root(second) == root
 }
@@ -178,9 +186,8 @@ pub fn DisjointSets.are_together(self, first: K, second: K) -> Bool {
 // Returns the number of keys in the key's group.
 pub fn DisjointSets.group_size(self, key: K) -> Size? {
   claim (result is not none) == @state().has(key)
-  claim if result is some(size) {
-    size == @state().keys.count(other => @state().are_together(key, other))
-  }
+  claim Node.parent.calls.size <= @state().lookup_limit(key)
+  claim if result is some(size) { size == @state().group_size(key) }
 
   @groups.group_size(try @groups.root(key))
 }
@@ -189,6 +196,7 @@ pub fn DisjointSets.group_size(self, key: K) -> Size? {
 pub fn DisjointSets.value(self, key: K) -> read V? {
   from self
   claim (result is not none) == @state().has(key)
+  claim Node.parent.calls.size <= @state().lookup_limit(key)
   claim if result is some(found) { identical(some(found), @state().value(key)) }
 
   @groups.value(try @groups.root(key))
@@ -199,6 +207,7 @@ pub fn DisjointSets.value(self, key: K) -> read V? {
 pub fn DisjointSets.representative(self, key: K) -> read K? {
   from self
   claim (result is not none) == @state().has(key)
+  claim Node.parent.calls.size <= @state().lookup_limit(key)
   claim if result is some(found) {
     @state().are_together(key, found) and identical(some(found), @state().representative(key))
   }

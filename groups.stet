@@ -1,6 +1,7 @@
 // The keys, their groups and each group's value, as they are at one moment.
 
-import ./forest { Forest, Link, relinked }
+import ./forest { Forest, Link, log2, relinked }
+import ./node { Node }
 
 // A key's position in `keys` is its node in `forest` and its index in `values`. A group is known by
 // its root node, and only a root has a value.
@@ -21,6 +22,7 @@ pub fn Groups.new() -> Groups<K, V> { Groups { keys: Set(), forest: Forest.new()
 pub fn Groups.root(self, key: K) -> u32? {
   claim result == @state().root(key)
   claim if result is some(root) { @forest.is_root(root) }
+  claim Node.parent.calls.size <= @state().lookup_limit(key) by { trees_are_groups(self, key) }
 
   @forest.root(u32(try @keys.position(key)))
 }
@@ -136,6 +138,15 @@ pub spec fn State.value(self, key: K) -> V? { try @values.get(try @root(key)) }
 
 pub spec fn State.representative(self, key: K) -> K? { @keys.get(try @root(key)) }
 
+pub spec fn State.group_size(self, key: K) -> Int {
+  @keys.count(other => @are_together(key, other))
+}
+
+// The most links that it may take to find the key's group, counting the root's link to itself.
+pub spec fn State.lookup_limit(self, key: K) -> Int {
+  if @has(key) { log2(@group_size(key)) + 1 } else { 0 }
+}
+
 // Whether making this change to `earlier` gave this state.
 pub spec fn State.follows(self, earlier: State<K, V>, change: Change<V>) -> Bool {
   size = earlier.forest.roots.size
@@ -164,5 +175,15 @@ pub spec fn State.follows(self, earlier: State<K, V>, change: Change<V>) -> Bool
 proof fn representatives_are_roots<K: Key + Copy, V: Owned>(groups: Groups<K, V>) {
   claim every node, key in groups.state().keys {
     (groups.state().representative(key) == key) == (groups.forest.roots[node] == node)
+  }
+}
+
+proof fn trees_are_groups<K: Key + Copy, V: Owned>(groups: Groups<K, V>, key: K) {
+  claim if groups.state().root(key) is some(root) {
+    groups.state().group_size(key) == groups.forest.roots.count_of(root)
+  }
+
+  prove every node, other in groups.state().keys {
+    groups.state().root(other) == groups.forest.roots[node]
   }
 }
