@@ -1,9 +1,10 @@
 // Checks the answers on a million keys, or on 2^N given the argument N, and prints how long each
 // stage took. A lookup or a rollback that took linear time would keep this from finishing.
-import disjoint { DisjointSets }
+import disjoint { Checkpoint, DisjointSets }
 import random
 
 data WrongAnswer { stage: Text }
+data Abandoned {}
 
 // Runs a stage, which makes `count` calls and says whether their answers were right.
 fn timed<E>(stage: Str, count: Int, run: fn() -> Bool fails E) {
@@ -45,6 +46,49 @@ fn main() {
     var right = 0
     for _ in 0..count { right += Int(sets.group_size(rng.below(count)) == count) }
     right == count
+  })
+
+  // The proofs only count links, so they'd miss a search through the keys or the checkpoints.
+  timed("every other question about a random key", count, () => {
+    root = copy sets.representative(0)
+    var right = 0
+    for _ in 0..count {
+      key = rng.below(count)
+      right += Int(
+        sets.has(key)
+          and sets.are_together(key, 0)
+          and sets.representative(key) == root
+          and sets.value(key) == count * (count - 1) / 2
+          and sets.key_count() == count
+          and sets.group_count() == 1
+      )
+    }
+
+    right == count
+  })
+
+  timed("a checkpoint inside all the others, and its rollback", count, () => {
+    var nested = List<Checkpoint<Int, Int>>()
+    for key in count..2 * count {
+      nested.push(sets.checkpoint())
+      sets.add(key, 0)
+    }
+
+    for inner in reverse nested { sets.roll_back(inner) }
+    sets.release(nested[0])
+    sets.key_count() == count
+  })
+
+  timed("an attempt that's abandoned", count, () => {
+    for _ in 0..count {
+      sets.attempt((edit trial) => {
+        trial.add(-1, 1)
+        trial.union(-1, 0, plus)
+        fail Abandoned {}
+      }) catch Abandoned(_) {}
+    }
+
+    sets.key_count() == count
   })
 
   timed("checkpoint, add, union, roll_back and release", count, () => {
