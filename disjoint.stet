@@ -319,9 +319,38 @@ pub fn DisjointSets.attempt<K, V, R, E>(
   edit self,
   work: fn(edit DisjointSets<K, V>) -> R fails E,
 ) -> ignorable R fails StaleCheckpoint | E {
-  // No caller gets this checkpoint, so it needs no random stamp, and `attempt` needs no grant.
-  start = @open_checkpoint(-1)
-  outcome = work(edit self) catch failure {
+  spec was = old self
+  spec own = Checkpoint<K, V> { depth: was.marks.size, id: was.next_id, stamp: attempt_stamp }
+
+  // It runs the work once, on the sets as they were.
+  claim run_work.calls.size == 1 except [work]
+  claim before run_work<K, V, R>(trial, _) {
+    identical(trial.state(), was.state()) and identical(trial.saved(own), some(was.state()))
+  } except [work]
+
+  // Work that succeeds has its changes and its result kept.
+  claim every run_work<K, V, R>(left, _) returned outcome {
+    if left.is_open(own) {
+      succeeds and identical(result, outcome) and identical(@state(), left.state())
+    } else {
+      fails StaleCheckpoint and identical(self, left)
+    }
+  } except [work]
+
+  // Work that fails is undone.
+  claim every run_work<K, V, R>(left, _) failed _ {
+    if left.is_open(own) {
+      fails and not fails StaleCheckpoint and identical(some(@state()), left.saved(own))
+    } else {
+      fails StaleCheckpoint and identical(self, left)
+    }
+  } except [work]
+
+  // Its own checkpoint is closed, with all that the work opened.
+  claim if not fails StaleCheckpoint { @marks.size == was.marks.size }
+
+  start = @open_checkpoint(attempt_stamp)
+  outcome = run_work(edit self, work) catch failure {
     @roll_back(start)
     @release(start)
     fail failure
@@ -329,6 +358,19 @@ pub fn DisjointSets.attempt<K, V, R, E>(
 
   @release(start)
   outcome
+}
+
+// No caller gets an attempt's checkpoint, so its stamp needn't be random, and `attempt` needs no
+// grant. This is one that `checkpoint` never draws.
+const attempt_stamp = -1
+
+// Claims can name this function's calls, but not those of a parameter. In them, `left` is the sets
+// as the work left them.
+fn run_work<K: Key + Copy, V: Owned, R, E>(
+  edit trial: DisjointSets<K, V>,
+  work: fn(edit DisjointSets<K, V>) -> R fails E,
+) -> R fails E {
+  work(edit trial)
 }
 
 // The keys, groups and values.

@@ -251,6 +251,34 @@ test "an attempt that succeeds keeps its changes, and returns its result" {
   expect sets.value("a") == "ab" and sets.marks.is_empty()
 }
 
+test "an attempt runs its work once, and closes just the checkpoints that are opened inside it" {
+  does_work_fail = each(true, false)
+  var sets = letters("ab"), runs = 0, inner: Checkpoint<Text, Text>? = none
+  outer = sets.checkpoint()
+  sets.attempt((edit trial) => {
+    runs += 1
+    inner = trial.checkpoint()
+    trial.union("a", "b", joined)
+    if does_work_fail { fail Refused {} }
+  }) catch Refused(_) {}
+
+  expect runs == 1 and sets.are_together("a", "b") == not does_work_fail
+  expect sets.is_open(outer) and sets.marks.size == 1
+  expect_refused(edit sets, inner else panic("the work ran"))
+}
+
+test "an attempt is undone if its work fails on a checkpoint that was already stale" {
+  var sets = letters("ab")
+  stale = sets.checkpoint()
+  sets.release(stale)
+  expect sets.attempt((edit trial) => {
+    trial.union("a", "b", joined)
+    trial.roll_back(stale)
+  }) fails StaleCheckpoint {}
+
+  expect contents(sets) == contents(letters("ab")) and sets.marks.is_empty()
+}
+
 test "an attempt that fails is undone, with an inner one that succeeded" {
   var sets = letters("abc")
   expect sets.attempt((edit trial) => {

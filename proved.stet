@@ -118,6 +118,15 @@ pub fn copy_and_open_on_each(edit original: Sets) -> Copied {
   Copied { duplicate, of_original, of_duplicate }
 }
 
+// All that a closure can do is to leave some sets behind, and return or fail. This one may leave
+// any at all, so that `attempt`'s own claims are proved for whatever a closure does.
+pub fn attempt_anything(edit sets: Sets, left: Sets, outcome: Int?) -> Int {
+  sets.attempt((edit trial) => {
+    trial = left
+    outcome else fail Abandoned {}
+  })
+}
+
 // An attempt that fails with its work's failure leaves the keys, groups and values as they were.
 pub fn abandon_steps(edit sets: Sets, steps: [Step]) {
   claim if fails Abandoned(_) { identical(sets.state(), (old sets).state()) }
