@@ -382,11 +382,15 @@ internal spec fn DisjointSets.has_given(self, checkpoint: Checkpoint<K, V>) -> B
 }
 
 internal spec fn DisjointSets.keeps_checkpoints_of(self, earlier: DisjointSets<K, V>) -> Bool {
-  @next_id >= earlier.next_id and every checkpoint: Checkpoint<K, V> {
-    if earlier.has_given(checkpoint) and @is_open(checkpoint) {
-      earlier.is_open(checkpoint) and identical(@saved(checkpoint), earlier.saved(checkpoint))
+  @next_id >= earlier.next_id
+    and (every depth, mark in @marks {
+      mark.id >= earlier.next_id or earlier.marks.get(depth) == mark
+    })
+    and every checkpoint: Checkpoint<K, V> {
+      if earlier.has_given(checkpoint) and @is_open(checkpoint) {
+        earlier.is_open(checkpoint) and identical(@saved(checkpoint), earlier.saved(checkpoint))
+      }
     }
-  }
 }
 
 // The groups that rolling back to a checkpoint would restore, or none if it's stale.

@@ -1,12 +1,15 @@
 // Laws about several calls, in terms of what a user can see. This file is only here for its proofs,
 // and the package's users can't import it.
-import ./disjoint { Checkpoint, DisjointSets }
+import ./disjoint { Checkpoint, DisjointSets, StaleCheckpoint }
 import ./groups { State }
 
 pub type Sets = DisjointSets<Text, Int>
 pub type Point = Checkpoint<Text, Int>
 
 pub type Step = add(Text, Int) | union(Text, Text) | checkpoint | roll_back(Point) | release(Point)
+
+// A step, or an attempt at more jobs, which is abandoned if its outcome is none.
+pub type Job = step(Step) | attempt(List<Job>, Int?)
 
 pub data Overflow {}
 pub data Abandoned {}
@@ -27,6 +30,19 @@ fn take_step(edit sets: Sets, step: Step) {
   } catch _ {}
 }
 
+fn do_jobs(edit sets: Sets, jobs: [Job]) {
+  claim sets.keeps_checkpoints_of(old sets)
+
+  for job in jobs {
+    invariant sets.keeps_checkpoints_of(old sets)
+
+    match job {
+      :step(step) => take_step(edit sets, step)
+      :attempt(inner, outcome) => _ = attempt_jobs(edit sets, inner, outcome) catch _ {}
+    }
+  }
+}
+
 // A union calls its merge once if the keys are in two groups, with their values in the keys' order,
 // and otherwise never. A function can't count the calls of its own parameter, so this is here.
 pub fn union_once(edit sets: Sets, first: Text, second: Text) {
@@ -41,7 +57,7 @@ pub fn union_once(edit sets: Sets, first: Text, second: Text) {
 }
 
 // Whatever is done after a checkpoint, a rollback to it that isn't refused restores every answer.
-pub fn change_and_roll_back(edit sets: Sets, steps: [Step]) {
+pub fn change_and_roll_back(edit sets: Sets, jobs: [Job]) {
   claim if succeeds { identical(sets.state(), (old sets).state()) }
   claim if succeeds {
     sets.key_count() == (old sets).key_count() and sets.group_count() == (old sets).group_count()
@@ -60,25 +76,15 @@ pub fn change_and_roll_back(edit sets: Sets, steps: [Step]) {
   }
 
   start = sets.checkpoint()
-  for step in steps {
-    invariant sets.has_given(start)
-    invariant if sets.is_open(start) { identical(sets.saved(start), some((old sets).state())) }
-
-    take_step(edit sets, step)
-  }
-
+  do_jobs(edit sets, jobs)
   sets.roll_back(start)
 }
 
 // A stale checkpoint never opens again.
-pub fn change_after_stale(edit sets: Sets, point: Point, steps: [Step]) {
+pub fn change_after_stale(edit sets: Sets, point: Point, jobs: [Job]) {
   claim if is_stale(old sets, point) { not sets.is_open(point) }
 
-  for step in steps {
-    invariant if is_stale(old sets, point) { is_stale(sets, point) }
-
-    take_step(edit sets, step)
-  }
+  do_jobs(edit sets, jobs)
 }
 
 // A group keeps its representative through any steps that leave the group alone.
@@ -127,19 +133,23 @@ pub fn attempt_anything(edit sets: Sets, left: Sets, outcome: Int?) -> Int {
   })
 }
 
-// An attempt that fails with its work's failure leaves the keys, groups and values as they were.
-pub fn abandon_steps(edit sets: Sets, steps: [Step]) {
-  claim if fails Abandoned(_) { identical(sets.state(), (old sets).state()) }
-
-  sets.attempt((edit trial) => abandon_after(edit trial, steps))
-}
-
-fn abandon_after(edit sets: Sets, steps: [Step]) {
+// An attempt whose work makes any of the calls, and then ends with `outcome` or abandons it.
+pub fn attempt_jobs(edit sets: Sets, jobs: [Job], outcome: Int?) -> Int {
   claim sets.keeps_checkpoints_of(old sets)
+  claim if succeeds { outcome == result }
+  claim if fails Abandoned(_) {
+    outcome is none and identical(sets.state(), (old sets).state())
+  }
 
-  for step in steps { take_step(edit sets, step) }
+  // The checkpoints that are open afterward are just those that were before.
+  claim if not fails StaleCheckpoint(_) {
+    every point: Point { sets.is_open(point) == (old sets).is_open(point) }
+  }
 
-  fail Abandoned {}
+  sets.attempt((edit trial) => {
+    do_jobs(edit trial, jobs)
+    outcome else fail Abandoned {}
+  })
 }
 
 // Keys are together exactly when a chain of unions connects them. The ends of each union are
