@@ -30,6 +30,8 @@ fn paired(first: Text, second: Text) -> Text { "({first} {second})" }
 
 data Refused {}
 
+type Ending = kept | undone | stale
+
 type Step =
   | add(u8)
   | union(u8, u8)
@@ -37,12 +39,14 @@ type Step =
   | checkpoint
   | roll_back(u8)
   | release(u8)
+  | attempt(List<Step>, Bool)
 
-// `saved` has an entry for each of `checkpoints`, which is none once that one is stale.
+// `saved` has an entry for each of `checkpoints`, which is none once that one is stale. An attempt
+// has an entry in both, but there's no checkpoint to name it by.
 type Trial {
   key_limit: Int,
   sets: DisjointSets<Int, Text> = DisjointSets.new(),
-  checkpoints: List<Checkpoint<Int, Text>> = [],
+  checkpoints: List<Checkpoint<Int, Text>?> = [],
   world: World = World {},
   saved: List<World?> = [],
   add_count: Int = 0,
@@ -99,21 +103,56 @@ fn Trial.union(edit self, first: Int, second: Int, is_refused: Bool) {
 }
 
 fn Trial.roll_back(edit self, at: Int) {
+  checkpoint = @checkpoints[at] else return
   if @saved[at] is some(world) {
-    @sets.roll_back(@checkpoints[at])
+    @sets.roll_back(checkpoint)
     @world = world
     for later in at + 1..@saved.size { @saved[later] = none }
   } else {
-    expect @sets.roll_back(@checkpoints[at]) fails StaleCheckpoint {}
+    expect @sets.roll_back(checkpoint) fails StaleCheckpoint {}
   }
 }
 
 fn Trial.release(edit self, at: Int) {
+  checkpoint = @checkpoints[at] else return
   if @saved[at] is none {
-    expect @sets.release(@checkpoints[at]) fails StaleCheckpoint {}
+    expect @sets.release(checkpoint) fails StaleCheckpoint {}
   } else {
-    @sets.release(@checkpoints[at])
+    @sets.release(checkpoint)
     for closed in at..@saved.size { @saved[closed] = none }
+  }
+}
+
+fn Trial.attempt(edit self, steps: [Step], is_kept: Bool) {
+  at = @saved.size
+  @checkpoints.push(none)
+  @saved.push(@world)
+
+  // The steps work on @sets, so the attempt's sets are put there while they run.
+  var sets = replace(edit @sets, DisjointSets.new())
+  ending = sets.attempt((edit trial) => {
+    swap(edit trial, edit @sets)
+    for step in steps {
+      @run(step) catch e { panic("a step failed: {e}") }
+    }
+
+    swap(edit trial, edit @sets)
+    if not is_kept { fail Refused {} }
+    Ending.kept
+  }) catch failure {
+    match failure {
+      Refused(_) => Ending.undone
+      StaleCheckpoint(_) => Ending.stale
+    }
+  }
+
+  @sets = sets
+  if @saved[at] is some(world) {
+    expect ending == if is_kept { :kept } else { :undone }
+    if not is_kept { @world = world }
+    for closed in at..@saved.size { @saved[closed] = none }
+  } else {
+    expect ending == :stale
   }
 }
 
@@ -130,6 +169,7 @@ fn Trial.run(edit self, step: Step) {
     }
     :roll_back(pick) => if made > 0 { @roll_back(made - 1 - Int(pick) % made) }
     :release(pick) => if made > 0 { @release(made - 1 - Int(pick) % made) }
+    :attempt(steps, is_kept) => @attempt(steps, is_kept)
   }
 
   @expect_agreement()
@@ -156,7 +196,7 @@ fn Trial.expect_agreement(self) {
   expect @sets.key_count() == @world.values.size
   expect @sets.group_count() == representatives.size
   for at, checkpoint in @checkpoints {
-    expect @sets.is_open(checkpoint) == (@saved[at] is not none)
+    if checkpoint is some(named) { expect @sets.is_open(named) == (@saved[at] is not none) }
   }
 }
 
@@ -166,20 +206,23 @@ test "any steps on a few keys agree with the model" (steps: List<Step>) {
   for step in steps { trial.run(step) }
 }
 
+fn random_step(edit rng: random.Rng, max_nesting: Int) -> Step {
+  (a, b) = (u8(rng.below(20)), u8(rng.below(20)))
+  match rng.below(if max_nesting > 0 { 23 } else { 20 }) {
+    0..=4 => :add(a)
+    5..=12 => :union(a, b)
+    13 => :refused_union(a, b)
+    14..=16 => :checkpoint
+    17 | 18 => :roll_back(a % 6)
+    19 => :release(a % 3)
+    else => :attempt(List.filled_by(a % 6, _ => random_step(edit rng, max_nesting - 1)), b % 2 == 0)
+  }
+}
+
 // Generated lists are too short to grow deep trees below several checkpoints.
 test "a long run on more keys agrees with the model" {
   var rng = random.new(each(0..8)), trial = Trial { key_limit: 20 }
-  for _ in 0..300 {
-    (a, b) = (u8(rng.below(20)), u8(rng.below(20)))
-    trial.run(match rng.below(20) {
-      0..=4 => :add(a)
-      5..=12 => :union(a, b)
-      13 => :refused_union(a, b)
-      14..=16 => :checkpoint
-      17 | 18 => :roll_back(a % 6)
-      else => :release(a % 3)
-    })
-  }
+  for _ in 0..300 { trial.run(random_step(edit rng, 3)) }
 }
 
 // Key k has the value 10^k, so a digit of a sum says how often that key's value was used.
