@@ -2,6 +2,7 @@
 // and the package's users can't import it.
 import ./disjoint { Checkpoint, DisjointSets, StaleCheckpoint }
 import ./groups { State }
+import ./order  // This has a release prove the law about the order of unions too.
 
 pub type Sets = DisjointSets<Text, Int>
 pub type Point = Checkpoint<Text, Int>

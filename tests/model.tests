@@ -243,3 +243,28 @@ test "the order of unions doesn't affect a sum" (unions: List<(u8, u8)>, seed: u
     expect sum == world.group(key).keys().sum(member => 10.pow(member))
   }
 }
+
+// Each value lists the keys that went into it, in sorted order. Any other associative and
+// commutative merge's result could be worked out from that list, so this one stands for them all.
+fn lists_after(key_count: Size, unions: [Union]) -> List<List<Int>?> {
+  var sets = DisjointSets<Int, List<Int>>.new()
+  for key in 0..key_count { sets.add(key, [key]) }
+  for union in unions {
+    sets.union(union.first, union.second, (a, b) => (a + b).sorted())
+  }
+
+  List.filled_by(key_count, key => copy sets.value(key))
+}
+
+test "the order of unions doesn't affect a sorted list, in large groups too" (seed: u16) {
+  var rng = random.new(seed)
+  unions =
+    List.filled_by(rng.below(100), _ => Union { first: rng.below(64), second: rng.below(64) })
+  var reordered = unions + unions.map(union => Union { first: union.second, second: union.first })
+  rng.shuffle(edit reordered)
+
+  lists = lists_after(64, reordered)
+  expect lists == lists_after(64, unions)
+  world = World { unions }
+  for key, list in lists { expect list == world.group(key).keys().sorted() }
+}
