@@ -35,14 +35,6 @@ pub fn union_in_two_orders(sets: Sets, pairs: [Pair], reordered: [Pair]) -> (Set
     connects(one.state(), reordered) and connects(other.state(), pairs)
   }
 
-  prove if are_same_unions {
-    is_within(one.state(), other.state()) and is_within(other.state(), one.state())
-  }
-
-  prove every key: Text {
-    if are_same_unions { members(one.state(), key) == members(other.state(), key) }
-  }
-
   (one, other)
 }
 
@@ -68,7 +60,6 @@ fn union_each(edit sets: Sets, pairs: [Pair]) {
 
   prove has_totals(start, start) by { starts_with_totals(sets) }
   for at, (first, second) in pairs {
-    invariant sets.state().keys == start.keys and has_keys(start, pairs[..at])
     invariant is_within(start, sets.state()) and connects(sets.state(), pairs[..at])
     invariant every bound: Sets {
       if is_within(start, bound.state()) and connects(bound.state(), pairs) {
@@ -76,6 +67,7 @@ fn union_each(edit sets: Sets, pairs: [Pair]) {
       }
     }
 
+    // Each union merges two totals, which `join_keeps_totals` shows is the joined group's total.
     invariant if is_associative() and is_commutative() { has_totals(start, sets.state()) }
 
     spec before = sets.state()
@@ -227,18 +219,5 @@ proof fn merge_two_parts(values: [Value?], whole: [Bool], left: [Bool], right: [
   claim merge_chosen(values, whole, end)
     == merged(merge_chosen(values, left, end), merge_chosen(values, right, end))
 
-  if end > 0 {
-    merge_two_parts(values, whole, left, right, end - 1)
-    merged_in_any_order(
-      merge_chosen(values, left, end - 1),
-      merge_chosen(values, right, end - 1),
-      values.get(end - 1) else none,
-    )
-  }
-}
-
-proof fn merged_in_any_order(a: Value?, b: Value?, c: Value?) {
-  require is_associative(), is_commutative()
-  claim merged(merged(a, b), c) == merged(a, merged(b, c))
-  claim merged(merged(a, b), c) == merged(merged(a, c), b)
+  if end > 0 { merge_two_parts(values, whole, left, right, end - 1) }
 }

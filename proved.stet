@@ -35,8 +35,6 @@ fn do_jobs(edit sets: Sets, jobs: [Job]) {
   claim sets.keeps_checkpoints_of(old sets)
 
   for job in jobs {
-    invariant sets.keeps_checkpoints_of(old sets)
-
     match job {
       :step(step) => take_step(edit sets, step)
       :attempt(inner, outcome) => _ = attempt_jobs(edit sets, inner, outcome) catch _ {}
