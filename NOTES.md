@@ -22,5 +22,7 @@
 - If an attempt's closure releases or rolls back to a checkpoint from before the attempt, the sets
   stay as the closure left them, and `attempt` fails with `StaleCheckpoint`, whatever the closure
   returned or failed with.
+- If the closure fails with a `StaleCheckpoint` of its own, as by using one that was already stale,
+  the attempt is undone as for any other failure.
 - A copy of the sets has the checkpoints that were open when it was made. Those that either opens
   afterward belong to that one alone. Other sets refuse them with `StaleCheckpoint`.

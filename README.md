@@ -31,7 +31,7 @@ demo/main.stet has a longer example, with a type checker that picks an overload.
 | `union(a, b, merge)` | Joins two groups, whose value becomes `merge(a's value, b's value)`, and returns true. If the keys are together already, it returns false and doesn't call `merge`. Fails with `UnknownKey`, or with `merge`'s own failure, and then changes nothing. |
 | `are_together(a, b)`, `has(key)` | Are false for a key that hasn't been added. |
 | `value(key)`, `group_size(key)` | Return the group's value or its number of keys, or none for an unknown key. |
-| `representative(key)` | Returns the key that stands for the group until it next changes, or none. |
+| `representative(key)` | Returns the key that stands for the group, or none. It stays the same until that group is joined to another, or a rollback changes it. |
 | `key_count()`, `group_count()` | Count the keys and the groups. |
 | `checkpoint()` | Opens a checkpoint, inside any that are open. |
 | `roll_back(checkpoint)` | Restores the keys, groups and values. The checkpoint stays open, and those inside it become stale. |
@@ -49,19 +49,36 @@ While a checkpoint is open, each union keeps the two values that it replaced, so
 test/scale.stet prints timings. With a million Int keys, one machine took about 50 ns for a union, 120 ns for a random lookup in the deepest possible tree, and 10 ns to undo a union.
 
 ## What's proved
+Groups and values:
 - A new key is alone with its value. A union joins its two groups and no others, so keys are together exactly when a chain of unions connects them.
-- The joined group's value is `merge` of the two values, in the order of the keys, and other groups keep theirs. A group's size is the number of its keys, and its keys share a representative that's one of them.
-- Rolling back restores the keys, groups and values that there were at the checkpoint, whatever was added, joined, released or rolled back in between.
-- A rollback or a release is refused exactly when its checkpoint is stale. Each makes just the checkpoints stale that the table says, and a stale one never opens again.
+- A union calls `merge` once if its keys are in two groups, with their values in the order of the keys, and otherwise never. The joined group gets its result, and other groups keep their values.
+- If `merge` is associative and commutative, the same unions give every key the same value, in any order, either way round and however often each is repeated. This is proved for any merge of Ints that always returns, starting from any sets, with no other calls between the unions.
+- A group's size is the number of its keys. Its keys share a representative that's one of them, and that stays while keys are added, other groups are joined, and checkpoints are opened and released.
+- `key_count` and `group_count` are the numbers of keys and of groups.
 - A refused `add`, `union`, `roll_back` or `release`, a failed merge, and a union of keys that are already together leave the keys, groups and values as they were.
-- The walk from a key to its group's root follows at most log2(group size) links, and a rollback undoes each change since the checkpoint once.
 
-The proofs are checked for Int and Text keys with Int values, and for the merges in this folder. proved.stet has the laws about several calls.
+Checkpoints and attempts:
+- Rolling back restores the keys, groups, values, representatives and counts that there were at the checkpoint, whatever was added, joined, attempted, released or rolled back in between.
+- A rollback or a release is refused exactly when its checkpoint is stale. Each makes just the checkpoints stale that the table says, and no call opens a stale one again.
+- An attempt whose closure succeeds keeps its changes and returns its result. One whose closure fails is undone, and fails. Either way, the checkpoints that are open afterward are just those that were before. That holds however deeply attempts are nested, unless the closure closes a checkpoint from before the attempt. Then the sets stay as it left them, and `attempt` fails with `StaleCheckpoint`.
+- A copy has the checkpoints that were open. If it and the original then each open one, the other refuses it, provided that the two random stamps differ.
+
+Costs:
+- For each key that they're given, `union`, `are_together`, `value`, `group_size` and `representative` read at most log2(group size) + 1 links, counting the root's link to itself. No other call reads any, apart from what your closures do.
+- A rollback undoes each change since the checkpoint once.
+
+### Where the proofs stop
+They're checked for Int and Text keys with Int values, and the laws about several calls for Text keys. Those laws are in proved.stet and order.stet. The count of `merge`'s calls is proved with one merge, which can fail. The proofs are about calls that return, so they don't rule out a panic.
+
+The laws about checkpoints cover the calls in the table, and not assigning other sets to your variable. If an attempt's closure assigns sets that were copied inside another attempt, it may take that attempt's checkpoint for its own.
 
 ## What's only tested
-- That the order of unions doesn't affect a value if the merge is associative and commutative, which is tried with sums.
-- `key_count`, `group_count`, other types of key and value, and that `merge` isn't called for keys that are together.
-- `attempt`, apart from a proof that it undoes a closure that makes any of the calls above and then fails.
-- The time that hashing and undoing take.
+- Other types of key and value.
+- That `attempt` calls its closure just once, and passes on the very failure that it gave.
+- That unrelated sets, or an earlier copy that you've gone back to, refuse a checkpoint.
+- The time that hashing, undoing and all else but following links take. test/scale.stet makes each call on a million keys, where one that took linear time wouldn't finish.
 
-tests/model.tests compares the package with a slow model on random steps. Indexes, and that each group has a value, are also checked at run time.
+tests/model.tests compares the package with a slow model on random steps, which include nested attempts.
+
+## What's checked at run time
+Indexes, arithmetic, the limit on keys, and that each group has a value.
