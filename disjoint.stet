@@ -349,6 +349,8 @@ pub fn DisjointSets.attempt<K, V, R, E>(
   // Its own checkpoint is closed, with all that the work opened.
   claim if not fails StaleCheckpoint { @marks.size == was.marks.size }
 
+  claim Node.parent never called except [work]
+
   start = @open_checkpoint(attempt_stamp)
   outcome = run_work(edit self, work) catch failure {
     @roll_back(start)
