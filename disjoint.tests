@@ -303,3 +303,32 @@ test "an attempt says so if its work closes the checkpoint that it needs" {
 
   expect sets.value("a") == "ab"
 }
+
+test "an attempt doesn't roll back to where another attempt began" {
+  var sets = letters("ab"), draft = letters("xy")
+  candidate = draft.attempt((edit trial) => {
+    trial.union("x", "y", joined)
+    copy trial
+  })
+
+  expect sets.attempt((edit trial) => {
+    trial = candidate
+    fail Refused {}
+  }) fails StaleCheckpoint {}
+
+  expect contents(sets) == contents(candidate)
+}
+
+test "an attempt says so if its sets are swapped with those of another attempt" {
+  var ours = letters("ab"), theirs = letters("xy")
+  ours.attempt((edit our_trial) => {
+    expect theirs.attempt((edit their_trial) => {
+      swap(edit our_trial, edit their_trial)
+    }) fails StaleCheckpoint {}
+
+    // Ours are untouched, so the outer attempt can go on once it has them back.
+    swap(edit our_trial, edit theirs)
+  })
+
+  expect contents(ours) == contents(letters("ab")) and ours.marks.is_empty()
+}
