@@ -383,6 +383,11 @@ internal spec fn DisjointSets.has_given(self, checkpoint: Checkpoint<K, V>) -> B
   checkpoint.id < @next_id
 }
 
+// Whether any open checkpoint has this stamp.
+internal spec fn DisjointSets.has_stamp(self, stamp: Int) -> Bool {
+  @marks.any(mark => mark.stamp == stamp)
+}
+
 internal spec fn DisjointSets.keeps_checkpoints_of(self, earlier: DisjointSets<K, V>) -> Bool {
   @next_id >= earlier.next_id
     and (every depth, mark in @marks {

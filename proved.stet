@@ -126,6 +126,16 @@ pub fn copy_and_open_on_each(edit original: Sets) -> Copied {
 // All that a closure can do is to leave some sets behind, and return or fail. This one may leave
 // any at all, so that `attempt`'s own claims are proved for whatever a closure does.
 pub fn attempt_anything(edit sets: Sets, left: Sets, outcome: Int?) -> Int {
+  // The closure's own failure always means that the sets are as they were. Only sets that had
+  // guessed a random stamp could pass for those that the attempt began with.
+  claim if fails Abandoned(_) {
+    identical(sets.state(), (old sets).state())
+      or any Random.below(count) returned drawn { count == (1 << 63) - 1 and left.has_stamp(drawn) }
+  }
+
+  // Any other ending keeps what the closure left.
+  claim if not fails Abandoned(_) { identical(sets.state(), left.state()) }
+
   sets.attempt((edit trial) => {
     trial = left
     outcome else fail Abandoned {}

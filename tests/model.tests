@@ -1,7 +1,12 @@
 // Compares the package with a slow model that's written from SPEC.md's words. The model lists the
 // unions that stand, searches them for chains, and copies itself for a checkpoint.
+import clock { FakeRandom }
 import disjoint { Checkpoint, DisjointSets, DuplicateKey, StaleCheckpoint, UnknownKey }
 import random
+
+// A test with parameters would otherwise get generated stamps, such as 0 twice, and nothing can
+// tell apart two sets that draw the same one.
+with Random = FakeRandom.new()
 
 data Union { first: Int, second: Int }
 
@@ -40,6 +45,15 @@ type Step =
   | roll_back(u8)
   | release(u8)
   | attempt(List<Step>, Bool)
+  | copy_to_spare
+  | swap_with_spare
+
+// Other sets, with their own model. They start out unrelated.
+data Spare {
+  sets: DisjointSets<Int, Text> = DisjointSets.new(),
+  world: World = World {},
+  saved: List<World?> = [],
+}
 
 // `saved` has an entry for each of `checkpoints`, which is none once that one is stale. An attempt
 // has an entry in both, but there's no checkpoint to name it by.
@@ -49,6 +63,7 @@ type Trial {
   checkpoints: List<Checkpoint<Int, Text>?> = [],
   world: World = World {},
   saved: List<World?> = [],
+  spare: Spare = Spare {},
   add_count: Int = 0,
   merge_count: Int = 0,
 }
@@ -156,6 +171,15 @@ fn Trial.attempt(edit self, steps: [Step], is_kept: Bool) {
   }
 }
 
+fn Trial.swap_with_spare(edit self) {
+  swap(edit @sets, edit @spare.sets)
+  swap(edit @world, edit @spare.world)
+  swap(edit @saved, edit @spare.saved)
+
+  // The checkpoints that were opened while these sets were put aside aren't theirs.
+  @saved.grow_to(@checkpoints.size, none)
+}
+
 // A step's number picks a key, or counts back from the newest checkpoint, whether or not it's open.
 fn Trial.run(edit self, step: Step) {
   (keys, made) = (@key_limit, @checkpoints.size)
@@ -170,6 +194,8 @@ fn Trial.run(edit self, step: Step) {
     :roll_back(pick) => if made > 0 { @roll_back(made - 1 - Int(pick) % made) }
     :release(pick) => if made > 0 { @release(made - 1 - Int(pick) % made) }
     :attempt(steps, is_kept) => @attempt(steps, is_kept)
+    :copy_to_spare => @spare = Spare { sets: @sets, world: @world, saved: @saved }
+    :swap_with_spare => @swap_with_spare()
   }
 
   @expect_agreement()
