@@ -1,11 +1,11 @@
 # Notes
 
 ## Open questions
-- **Is it all right that `checkpoint` needs the grant `may use Random`?** A copy of the sets is the
-  same value as the original, so only something from outside can make their next checkpoints differ.
-  Without that, one's checkpoint silently rolled the other back. So each checkpoint now has a random
-  stamp, and a program that calls `checkpoint` has to add that line when it upgrades. One that only
-  uses `attempt` doesn't. The other ways are to forbid copies, or to drop the rule about them below.
+- **Is it all right that `checkpoint` and `attempt` need the grant `may use Random`?** A copy of the
+  sets is the same value as the original, so only something from outside can make their next
+  checkpoints differ. Without a random stamp, one's checkpoint would silently roll the other back.
+  The price is that code which may use no ports can't roll back at all. The other ways are to forbid
+  copies, or to drop the rule about them below.
 
 ## Rules that must always hold
 1. Two keys are together exactly when a chain of unions that haven't been rolled back connects them.
@@ -22,6 +22,8 @@
 - If an attempt's closure releases or rolls back to a checkpoint from before the attempt, the sets
   stay as the closure left them, and `attempt` fails with `StaleCheckpoint`, whatever the closure
   returned or failed with.
+- The same goes if the closure leaves other sets in place of the ones that it was given, unless
+  they're a copy that was made inside this attempt.
 - If the closure fails with a `StaleCheckpoint` of its own, as by using one that was already stale,
   the attempt is undone as for any other failure.
 - A copy of the sets has the checkpoints that were open when it was made. Those that either opens

@@ -1,7 +1,7 @@
 # disjoint
 Disjoint sets (union-find) that keep a merged value for each group, and can roll back to an earlier checkpoint. A type checker can try a unification and abandon it, and a circuit editor can track connected pins and their load, with undo.
 
-Add it to a project with `stet add PATH_TO_THIS_FOLDER local/disjoint`. If you call `checkpoint`, also put `may use Random` below its entry in package.stet. Then:
+Add it to a project with `stet add PATH_TO_THIS_FOLDER local/disjoint`. If you call `checkpoint` or `attempt`, also put `may use Random` below its entry in package.stet. Then:
 
 ```stet
 import local/disjoint { DisjointSets }
@@ -39,7 +39,7 @@ demo/main.stet has a longer example, with a type checker that picks an overload.
 | `is_open(checkpoint)` | Is false once it's stale. `roll_back` and `release` then fail with `StaleCheckpoint`. |
 | `attempt((edit trial) => …)` | Runs the closure inside a checkpoint of its own, and rolls back if the closure fails. |
 
-A checkpoint belongs to the sets that opened it, and to copies of them that are made while it's open. Other sets refuse it as stale. They tell by a random stamp, so the chance of a mistake is about 1 in 2^63. No call but `checkpoint` uses Random.
+A checkpoint belongs to the sets that opened it, and to copies of them that are made while it's open. Other sets refuse it as stale. They tell by a random stamp, so the chance of a mistake is about 1 in 2^63. Only `checkpoint` and `attempt` use Random.
 
 ## Costs
 A lookup or a union hashes its keys and follows at most log2(group size) links for each. A checkpoint takes constant time, and a rollback takes constant time for each change that it undoes. Those times are amortized, and leave out `merge` and dropping values.
@@ -61,6 +61,7 @@ Checkpoints and attempts:
 - Rolling back restores the keys, groups, values, representatives and counts that there were at the checkpoint, whatever was added, joined, attempted, released or rolled back in between.
 - A rollback or a release is refused exactly when its checkpoint is stale. Each makes just the checkpoints stale that the table says, and no call opens a stale one again.
 - An attempt whose closure succeeds keeps its changes and returns its result. One whose closure fails is undone, and fails. Either way, the checkpoints that are open afterward are just those that were before. That holds however deeply attempts are nested, unless the closure closes a checkpoint from before the attempt. Then the sets stay as it left them, and `attempt` fails with `StaleCheckpoint`.
+- Even if the closure assigns other sets, `attempt` only passes on its failure once your own are back as they were, provided that the random stamps differ.
 - A copy has the checkpoints that were open. If it and the original then each open one, the other refuses it, provided that the two random stamps differ.
 
 Costs:
@@ -70,7 +71,7 @@ Costs:
 ### Where the proofs stop
 They're checked for Int and Text keys with Int values, and the laws about several calls for Text keys. Those laws are in proved.stet and order.stet. The count of `merge`'s calls is proved with one merge, which can fail. The proofs are about calls that return, so they don't rule out a panic.
 
-The laws about checkpoints cover the calls in the table, and not assigning other sets to your variable. If an attempt's closure assigns sets that were copied inside another attempt, it may take that attempt's checkpoint for its own.
+The laws about checkpoints cover the calls in the table. They don't cover assigning other sets to your variable, except where they say so.
 
 ## What's only tested
 - Other types of key and value.
@@ -78,7 +79,7 @@ The laws about checkpoints cover the calls in the table, and not assigning other
 - That unrelated sets, or an earlier copy that you've gone back to, refuse a checkpoint.
 - The time that hashing, undoing and all else but following links take. test/scale.stet makes each call on a million keys, where one that took linear time wouldn't finish.
 
-tests/model.tests compares the package with a slow model on random steps, which include nested attempts.
+tests/model.tests compares the package with a slow model on random steps, which include nested attempts, and copying and swapping the sets.
 
 ## What's checked at run time
 Indexes, arithmetic, the limit on keys, and that each group has a value.

@@ -233,6 +233,7 @@ pub fn DisjointSets.group_count(self) -> Size {
 pub fn DisjointSets.checkpoint(edit self) -> Checkpoint<K, V> uses Random {
   claim identical(@state(), (old self).state()) and identical(@saved(result), some(@state()))
   claim @has_given(result) and not (old self).has_given(result)
+  claim result.depth == old @marks.size
   claim every other: Checkpoint<K, V> {
     @is_open(other) == ((old self).is_open(other) or other == result)
   }
@@ -240,10 +241,7 @@ pub fn DisjointSets.checkpoint(edit self) -> Checkpoint<K, V> uses Random {
   // Its stamp is a new draw from 2^63 - 1 numbers.
   claim any Random.below(count) returned drawn { count == (1 << 63) - 1 and result.stamp == drawn }
 
-  @open_checkpoint(Random.below(Int.max_value()))
-}
-
-fn DisjointSets.open_checkpoint(edit self, stamp: Int) -> Checkpoint<K, V> {
+  stamp = Random.below(Int.max_value())
   checkpoint = Checkpoint<K, V> { depth: @marks.size, id: @next_id, stamp }
   @marks.push(Mark { id: @next_id, stamp, log_size: @log.size })
   @next_id += 1
@@ -313,36 +311,44 @@ pub fn DisjointSets.release(edit self, checkpoint: Checkpoint<K, V>) fails Stale
 // Runs `work`, and keeps its changes if it succeeds. If it fails, they're rolled back and its
 // failure is passed on. Either way, no checkpoint that it opened is left open.
 //
-// `work` mustn't release or roll back to a checkpoint from before the attempt, since there's then
-// no state to return to. If it does, its changes stay, and this fails with StaleCheckpoint.
+// `work` mustn't release or roll back to a checkpoint from before the attempt, or leave other sets
+// in place of these, since there's then no state to return to. If it does, the sets stay as it left
+// them, checkpoints and all, and this fails with StaleCheckpoint.
 pub fn DisjointSets.attempt<K, V, R, E>(
   edit self,
   work: fn(edit DisjointSets<K, V>) -> R fails E,
-) -> ignorable R fails StaleCheckpoint | E {
+) -> ignorable R fails StaleCheckpoint | E uses Random {
   spec was = old self
-  spec own = Checkpoint<K, V> { depth: was.marks.size, id: was.next_id, stamp: attempt_stamp }
 
-  // It runs the work once, on the sets as they were.
+  // It opens one checkpoint of its own, and runs the work once, on the sets as they were.
+  claim DisjointSets.checkpoint.calls.size == 1 except [work]
   claim run_work.calls.size == 1 except [work]
   claim before run_work<K, V, R>(trial, _) {
-    identical(trial.state(), was.state()) and identical(trial.saved(own), some(was.state()))
+    identical(trial.state(), was.state())
+      and any DisjointSets<K, V>.checkpoint(_) returned own {
+        identical(trial.saved(own), some(was.state()))
+      }
   } except [work]
 
   // Work that succeeds has its changes and its result kept.
-  claim every run_work<K, V, R>(left, _) returned outcome {
-    if left.is_open(own) {
-      succeeds and identical(result, outcome) and identical(@state(), left.state())
-    } else {
-      fails StaleCheckpoint and identical(self, left)
+  claim every DisjointSets<K, V>.checkpoint(_) returned own {
+    every run_work<K, V, R>(left, _) returned outcome {
+      if left.is_open(own) {
+        succeeds and identical(result, outcome) and identical(@state(), left.state())
+      } else {
+        fails StaleCheckpoint and identical(self, left)
+      }
     }
   } except [work]
 
   // Work that fails is undone.
-  claim every run_work<K, V, R>(left, _) failed _ {
-    if left.is_open(own) {
-      fails and not fails StaleCheckpoint and identical(some(@state()), left.saved(own))
-    } else {
-      fails StaleCheckpoint and identical(self, left)
+  claim every DisjointSets<K, V>.checkpoint(_) returned own {
+    every run_work<K, V, R>(left, _) failed _ {
+      if left.is_open(own) {
+        fails and not fails StaleCheckpoint and identical(some(@state()), left.saved(own))
+      } else {
+        fails StaleCheckpoint and identical(self, left)
+      }
     }
   } except [work]
 
@@ -351,7 +357,7 @@ pub fn DisjointSets.attempt<K, V, R, E>(
 
   claim Node.parent never called except [work]
 
-  start = @open_checkpoint(attempt_stamp)
+  start = @checkpoint()
   outcome = run_work(edit self, work) catch failure {
     @roll_back(start)
     @release(start)
@@ -361,10 +367,6 @@ pub fn DisjointSets.attempt<K, V, R, E>(
   @release(start)
   outcome
 }
-
-// No caller gets an attempt's checkpoint, so its stamp needn't be random, and `attempt` needs no
-// grant. This is one that `checkpoint` never draws.
-const attempt_stamp = -1
 
 // Claims can name this function's calls, but not those of a parameter. In them, `left` is the sets
 // as the work left them.

@@ -232,6 +232,12 @@ test "any steps on a few keys agree with the model" (steps: List<Step>) {
   for step in steps { trial.run(step) }
 }
 
+test "two abandoned attempts that each swap in other sets agree with the model" {
+  var trial = Trial { key_limit: 5 }
+  trial.add(0)
+  for _ in 0..2 { trial.run(:attempt([:swap_with_spare], false)) }
+}
+
 fn random_step(edit rng: random.Rng, max_nesting: Int) -> Step {
   (a, b) = (u8(rng.below(20)), u8(rng.below(20)))
   match rng.below(if max_nesting > 0 { 23 } else { 20 }) {
