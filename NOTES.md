@@ -6,6 +6,11 @@
   checkpoints differ. Without a random stamp, one's checkpoint would silently roll the other back.
   The price is that code which may use no ports can't roll back at all. The other ways are to forbid
   copies, or to drop the rule about them below.
+- **Should there be a call that releases every checkpoint?** A copy that's made inside an attempt,
+  such as a search's best answer, has that attempt's checkpoint and no name to release it by. So it
+  keeps every value that its later unions replace. Joining 20,000 lists one by one then takes 3 GB
+  instead of 13 MB. README.md has a way round, which has to be set up before the attempt. A
+  `release_all` would work afterward, and only forbidding copies would rule it out.
 
 ## Rules that must always hold
 1. Two keys are together exactly when a chain of unions that haven't been rolled back connects them.

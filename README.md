@@ -46,6 +46,8 @@ A lookup or a union hashes its keys and follows at most log2(group size) links f
 
 While a checkpoint is open, each union keeps the two values that it replaced, so release checkpoints that you've finished with. The package never copies a value, but `merge` only reads its arguments, so hold large parts that a merged value shares in a `Frozen`. Like a Set, the sets hold at most 2^32 - 1 keys.
 
+A copy that you make inside an attempt has that attempt's checkpoint, which never closes by itself, so the copy goes on keeping replaced values. To stop that, open a checkpoint before the attempt, and afterward release it on both the original and the copy.
+
 test/scale.stet prints timings. With a million Int keys, one machine took about 50 ns for a union, 120 ns for a random lookup in the deepest possible tree, and 10 ns to undo a union.
 
 ## What's proved

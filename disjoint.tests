@@ -332,3 +332,16 @@ test "an attempt says so if its sets are swapped with those of another attempt" 
 
   expect contents(ours) == contents(letters("ab")) and ours.marks.is_empty()
 }
+
+test "a copy from inside an attempt stops logging once an earlier checkpoint is released" {
+  var sets = letters("abc")
+  before = sets.checkpoint()
+  var best = sets.attempt((edit trial) => {
+    trial.union("a", "b", joined)
+    copy trial
+  })
+
+  best.release(before)
+  best.union("a", "c", joined)
+  expect best.value("a") == "abc" and best.log.is_empty()
+}
