@@ -11,6 +11,10 @@
   keeps every value that its later unions replace. Joining 20,000 lists one by one then takes 3 GB
   instead of 13 MB. README.md has a way round, which has to be set up before the attempt. A
   `release_all` would work afterward, and only forbidding copies would rule it out.
+- **Should `attempt` have a failure of its own, for when it couldn't roll back?** Today that's
+  `StaleCheckpoint`, which it also passes on from a closure that it did undo. So a caller can't tell
+  from that failure whether the changes stayed. A new type would say so, but would break callers
+  that match on the failure.
 
 ## Rules that must always hold
 1. Two keys are together exactly when a chain of unions that haven't been rolled back connects them.

@@ -41,6 +41,10 @@ demo/main.stet has a longer example, with a type checker that picks an overload.
 
 A checkpoint belongs to the sets that opened it, and to copies of them that are made while it's open. Other sets refuse it as stale. They tell by a random stamp, so the chance of a mistake is about 1 in 2^63. Only `checkpoint` and `attempt` use Random.
 
+If an attempt's closure can itself fail with `StaleCheckpoint`, as when it makes a nested attempt, the compiler refuses a plain `catch e`. Catch your own failure by its type, as in `catch Mismatch(e)`.
+
+If you call `checkpoint` or `attempt` on several sets in a test that has parameters, give it `with Random = FakeRandom.new()`, from `clock`. Otherwise Stet generates the stamps, and they may be equal.
+
 ## Costs
 A lookup or a union hashes its keys and follows at most log2(group size) links for each. A checkpoint takes constant time, and a rollback takes constant time for each change that it undoes. Those times are amortized, and leave out `merge` and dropping values.
 
@@ -62,7 +66,7 @@ Groups and values:
 Checkpoints and attempts:
 - Rolling back restores the keys, groups, values, representatives and counts that there were at the checkpoint, whatever was added, joined, attempted, released or rolled back in between.
 - A rollback or a release is refused exactly when its checkpoint is stale. Each makes just the checkpoints stale that the table says, and no call opens a stale one again.
-- An attempt whose closure succeeds keeps its changes and returns its result. One whose closure fails is undone, and fails. Either way, the checkpoints that are open afterward are just those that were before. That holds however deeply attempts are nested, unless the closure closes a checkpoint from before the attempt. Then the sets stay as it left them, and `attempt` fails with `StaleCheckpoint`.
+- An attempt whose closure succeeds keeps its changes and returns its result. One whose closure fails is undone, and fails. Either way, the checkpoints that are open afterward are just those that were before. That holds however deeply attempts are nested, unless the closure releases or rolls back to a checkpoint from before the attempt, or assigns other sets. Then the sets stay as it left them, and `attempt` fails with `StaleCheckpoint`.
 - Even if the closure assigns other sets, `attempt` only passes on its failure once your own are back as they were, provided that the random stamps differ.
 - A copy has the checkpoints that were open. If it and the original then each open one, the other refuses it, provided that the two random stamps differ.
 
