@@ -308,6 +308,9 @@ pub fn DisjointSets.release(edit self, checkpoint: Checkpoint<K, V>) fails Stale
   }
 }
 
+// This is to close every checkpoint. It's empty so far, so that the tests of it compile.
+pub fn DisjointSets.release_all(edit self) {}
+
 // Runs `work`, and keeps its changes if it succeeds. If it fails, they're rolled back and its
 // failure is passed on. Either way, no checkpoint that it opened is left open.
 //

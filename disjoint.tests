@@ -345,3 +345,16 @@ test "a copy from inside an attempt stops logging once an earlier checkpoint is 
   best.union("a", "c", joined)
   expect best.value("a") == "abc" and best.log.is_empty()
 }
+
+test "a copy from inside an attempt keeps no replaced value after release_all" {
+  var sets = letters("abc")
+  var best = sets.attempt((edit trial) => {
+    trial.union("a", "b", joined)
+    copy trial
+  })
+
+  best.release_all()
+  expect best.log.is_empty()
+  best.union("a", "c", joined)
+  expect best.value("a") == "abc" and best.log.is_empty()
+}
