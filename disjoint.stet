@@ -309,7 +309,12 @@ pub fn DisjointSets.release(edit self, checkpoint: Checkpoint<K, V>) fails Stale
 }
 
 // This is to close every checkpoint. It's empty so far, so that the tests of it compile.
-pub fn DisjointSets.release_all(edit self) {}
+pub fn DisjointSets.release_all(edit self) {
+  claim identical(@state(), (old self).state())
+  claim every checkpoint: Checkpoint<K, V> { not @is_open(checkpoint) }
+  claim not @has_history()
+  claim if old @marks.is_empty() { identical(self, old self) }
+}
 
 // Runs `work`, and keeps its changes if it succeeds. If it fails, they're rolled back and its
 // failure is passed on. Either way, no checkpoint that it opened is left open.
@@ -386,6 +391,11 @@ internal spec fn DisjointSets.state(self) -> State<K, V> { @groups.state() }
 // Whether the checkpoint is old enough to have come from these sets.
 internal spec fn DisjointSets.has_given(self, checkpoint: Checkpoint<K, V>) -> Bool {
   checkpoint.id < @next_id
+}
+
+// Whether anything is kept for rolling back. If not, the sets hold just one value for each group.
+internal spec fn DisjointSets.has_history(self) -> Bool {
+  not (@marks.is_empty() and @log.is_empty())
 }
 
 // Whether any open checkpoint has this stamp.

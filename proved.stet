@@ -7,7 +7,13 @@ import ./order  // This has a release prove the law about the order of unions to
 pub type Sets = DisjointSets<Text, Int>
 pub type Point = Checkpoint<Text, Int>
 
-pub type Step = add(Text, Int) | union(Text, Text) | checkpoint | roll_back(Point) | release(Point)
+pub type Step =
+  | add(Text, Int)
+  | union(Text, Text)
+  | checkpoint
+  | roll_back(Point)
+  | release(Point)
+  | release_all
 
 // A step, or an attempt at more jobs, which is abandoned if its outcome is none.
 pub type Job = step(Step) | attempt(List<Job>, Int?)
@@ -27,6 +33,7 @@ fn take_step(edit sets: Sets, step: Step) {
       :checkpoint => _ = sets.checkpoint()
       :roll_back(point) => sets.roll_back(point)
       :release(point) => sets.release(point)
+      :release_all => sets.release_all()
     }
   } catch _ {}
 }
@@ -84,6 +91,23 @@ pub fn change_after_stale(edit sets: Sets, point: Point, jobs: [Job]) {
   claim if is_stale(old sets, point) { not sets.is_open(point) }
 
   do_jobs(edit sets, jobs)
+}
+
+// No checkpoint from before a `release_all` ever opens again.
+pub fn change_after_release_all(edit sets: Sets, point: Point, jobs: [Job]) {
+  claim if (old sets).has_given(point) { not sets.is_open(point) }
+
+  sets.release_all()
+  do_jobs(edit sets, jobs)
+}
+
+// Any sets can be freed, wherever they came from. They then keep no replaced value until another
+// checkpoint is opened.
+pub fn free_and_change(edit sets: Sets, steps: [Step]) {
+  claim if not steps.any(step => step is :checkpoint) { not sets.has_history() }
+
+  sets.release_all()
+  for step in steps { take_step(edit sets, step) }
 }
 
 // A group keeps its representative through any steps that leave the group alone.
@@ -204,7 +228,7 @@ spec fn is_stale(sets: Sets, point: Point) -> Bool {
 // A rollback may undo the union that made the group. `change_and_roll_back` says what it restores.
 spec fn leaves_alone(step: Step, state: State<Text, Int>, key: Text) -> Bool {
   match step {
-    :add(_, _) | :checkpoint | :release(_) => true
+    :add(_, _) | :checkpoint | :release(_) | :release_all => true
     :union(first, second) =>
       not state.is_with_either(key, first, second) or state.are_together(first, second)
     :roll_back(_) => false

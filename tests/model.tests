@@ -44,6 +44,7 @@ type Step =
   | checkpoint
   | roll_back(u8)
   | release(u8)
+  | release_all
   | attempt(List<Step>, Bool)
   | copy_to_spare
   | swap_with_spare
@@ -138,6 +139,11 @@ fn Trial.release(edit self, at: Int) {
   }
 }
 
+fn Trial.release_all(edit self) {
+  @sets.release_all()
+  for edit world in @saved { world = none }
+}
+
 fn Trial.attempt(edit self, steps: [Step], is_kept: Bool) {
   at = @saved.size
   @checkpoints.push(none)
@@ -193,6 +199,7 @@ fn Trial.run(edit self, step: Step) {
     }
     :roll_back(pick) => if made > 0 { @roll_back(made - 1 - Int(pick) % made) }
     :release(pick) => if made > 0 { @release(made - 1 - Int(pick) % made) }
+    :release_all => @release_all()
     :attempt(steps, is_kept) => @attempt(steps, is_kept)
     :copy_to_spare => @spare = Spare { sets: @sets, world: @world, saved: @saved }
     :swap_with_spare => @swap_with_spare()
@@ -246,7 +253,7 @@ fn random_step(edit rng: random.Rng, max_nesting: Int) -> Step {
     13 => :refused_union(a, b)
     14..=16 => :checkpoint
     17 | 18 => :roll_back(a % 6)
-    19 => :release(a % 3)
+    19 => if b < 4 { :release_all } else { :release(a % 3) }
     else => :attempt(List.filled_by(a % 6, _ => random_step(edit rng, max_nesting - 1)), b % 2 == 0)
   }
 }
