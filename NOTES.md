@@ -6,11 +6,6 @@
   checkpoints differ. Without a random stamp, one's checkpoint would silently roll the other back.
   The price is that code which may use no ports can't roll back at all. The other ways are to forbid
   copies, or to drop the rule about them below.
-- **Should there be a call that releases every checkpoint?** A copy that's made inside an attempt,
-  such as a search's best answer, has that attempt's checkpoint and no name to release it by. So it
-  keeps every value that its later unions replace. Joining 20,000 lists one by one then takes 3 GB
-  instead of 13 MB. README.md has a way round, which has to be set up before the attempt. A
-  `release_all` would work afterward, and only forbidding copies would rule it out.
 - **Should `attempt` have a failure of its own, for when it couldn't roll back?** Today that's
   `StaleCheckpoint`, which it also passes on from a closure that it did undo. So a caller can't tell
   from that failure whether the changes stayed. A new type would say so, but would break callers
@@ -25,6 +20,8 @@
 5. A call that's refused, a merge that fails and a union of keys that are already together change
    nothing.
 6. A lookup takes logarithmic time, and a rollback costs only as much as the changes that it undoes.
+7. After `release_all`, my groups are as they were, no earlier checkpoint ever works on those sets
+   again, and they hold no replaced value.
 
 ## Other rules
 - `UnknownKey` says whether a union's first or second key is unknown. If both are, it's the first.

@@ -36,6 +36,7 @@ demo/main.stet has a longer example, with a type checker that picks an overload.
 | `checkpoint()` | Opens a checkpoint, inside any that are open. |
 | `roll_back(checkpoint)` | Restores the keys, groups and values. The checkpoint stays open, and those inside it become stale. |
 | `release(checkpoint)` | Keeps the changes. The checkpoint and those inside it become stale. An outer one can still undo the changes. |
+| `release_all()` | Keeps the changes, and makes every open checkpoint of these sets stale, even one that you have no name for. It drops the values that were kept for rolling back. |
 | `is_open(checkpoint)` | Is false once it's stale. `roll_back` and `release` then fail with `StaleCheckpoint`. |
 | `attempt((edit trial) => …)` | Runs the closure inside a checkpoint of its own, and rolls back if the closure fails. |
 
@@ -50,7 +51,7 @@ A lookup or a union hashes its keys and follows at most log2(group size) links f
 
 While a checkpoint is open, each union keeps the two values that it replaced, so release checkpoints that you've finished with. The package never copies a value, but `merge` only reads its arguments, so hold large parts that a merged value shares in a `Frozen`. Like a Set, the sets hold at most 2^32 - 1 keys.
 
-A copy that you make inside an attempt has that attempt's checkpoint, which never closes by itself, so the copy goes on keeping replaced values. To stop that, open a checkpoint before the attempt, and afterward release it on both the original and the copy.
+A copy that you make inside an attempt has that attempt's checkpoint, which never closes by itself, so the copy goes on keeping replaced values. To stop that, call `release_all` on the copy.
 
 test/scale.stet prints timings. With a million Int keys, one machine took about 50 ns for a union, 120 ns for a random lookup in the deepest possible tree, and 10 ns to undo a union.
 
@@ -65,6 +66,7 @@ Groups and values:
 
 Checkpoints and attempts:
 - Rolling back restores the keys, groups, values, representatives and counts that there were at the checkpoint, whatever was added, joined, attempted, released or rolled back in between.
+- `release_all` leaves the keys, groups, values and representatives as they were, and no earlier checkpoint ever opens again. The sets then keep no replaced value through any adds, unions, rollbacks and releases, until you open another checkpoint. With none open, it changes nothing.
 - A rollback or a release is refused exactly when its checkpoint is stale. Each makes just the checkpoints stale that the table says, and no call opens a stale one again.
 - An attempt whose closure succeeds keeps its changes and returns its result. One whose closure fails is undone, and fails. Either way, the checkpoints that are open afterward are just those that were before. That holds however deeply attempts are nested, unless the closure releases or rolls back to a checkpoint from before the attempt, or assigns other sets. Then the sets stay as it left them, and `attempt` fails with `StaleCheckpoint`.
 - Even if the closure assigns other sets, `attempt` only passes on its failure once your own are back as they were, provided that the random stamps differ.
@@ -83,6 +85,7 @@ The laws about checkpoints cover the calls in the table. They don't cover assign
 - Other types of key and value.
 - That `attempt` calls its closure just once, and passes on the very failure that it gave.
 - That unrelated sets, or an earlier copy that you've gone back to, refuse a checkpoint.
+- That `release_all` on a copy leaves the original alone, and that the memory really is freed. test/best_answer.stet measures it.
 - The time that hashing, undoing and all else but following links take. test/scale.stet makes each call on a million keys, where one that took linear time wouldn't finish.
 
 tests/model.tests compares the package with a slow model on random steps, which include nested attempts, and copying and swapping the sets.

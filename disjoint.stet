@@ -40,8 +40,8 @@ pub type DisjointSets<K: Key + Copy, V: Owned> {
 // same ids, so it takes the stamp, which is random, to tell it from those of other sets.
 type Mark { id: Int, stamp: Int, log_size: Size }
 
-// Names a state that the sets can return to. It's open until it's released, or until an earlier
-// checkpoint is released or rolled back to, and from then on it's stale.
+// Names a state that the sets can return to. It's open until it's released, by itself or by
+// `release_all`, or until an earlier checkpoint is released or rolled back to. Then it's stale.
 //
 // It belongs to the sets that opened it, and to copies of them that are made while it's open. Other
 // sets refuse it as stale.
@@ -308,12 +308,19 @@ pub fn DisjointSets.release(edit self, checkpoint: Checkpoint<K, V>) fails Stale
   }
 }
 
-// This is to close every checkpoint. It's empty so far, so that the tests of it compile.
+// Keeps the changes, makes every open checkpoint stale, and drops the values that were kept for
+// rolling back. Call it on a copy that was made inside an attempt, which has that attempt's
+// checkpoint and no name to release it by.
 pub fn DisjointSets.release_all(edit self) {
   claim identical(@state(), (old self).state())
   claim every checkpoint: Checkpoint<K, V> { not @is_open(checkpoint) }
   claim not @has_history()
   claim if old @marks.is_empty() { identical(self, old self) }
+
+  // `clear` would keep the lists' room, which is all that a plain value takes.
+  @marks = []
+  @log = []
+  @past = proof_only([])
 }
 
 // Runs `work`, and keeps its changes if it succeeds. If it fails, they're rolled back and its

@@ -115,4 +115,14 @@ fn main() {
     for key in 1..count { sets.union(key, 0, plus) }
     sets.group_count() == 1
   })
+
+  // Only the first call has changes to drop.
+  timed("a checkpoint, and release_all", count, () => {
+    for _ in 0..count {
+      _ = sets.checkpoint()
+      sets.release_all()
+    }
+
+    sets.group_count() == 1 and not sets.is_open(start)
+  })
 }
