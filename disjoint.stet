@@ -53,6 +53,13 @@ StaleCheckpoint is Shown {
   fn text(self) -> Text { "the checkpoint is no longer open" }
 }
 
+// An attempt had no state to return to, so the sets are as its work left them.
+pub data LostCheckpoint {}
+
+LostCheckpoint is Shown {
+  fn text(self) -> Text { "the attempt's checkpoint was closed, so its changes weren't undone" }
+}
+
 pub data DuplicateKey {}
 
 DuplicateKey is Shown {
@@ -332,7 +339,7 @@ pub fn DisjointSets.release_all(edit self) {
 pub fn DisjointSets.attempt<K, V, R, E>(
   edit self,
   work: fn(edit DisjointSets<K, V>) -> R fails E,
-) -> ignorable R fails StaleCheckpoint | E uses Random {
+) -> ignorable R fails LostCheckpoint | StaleCheckpoint | E uses Random {
   spec was = old self
 
   // It opens one checkpoint of its own, and runs the work once, on the sets as they were.

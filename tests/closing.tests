@@ -1,5 +1,5 @@
 // What a program that imports the package sees when checkpoints are closed.
-import disjoint { DisjointSets, StaleCheckpoint }
+import disjoint { Checkpoint, DisjointSets, LostCheckpoint, StaleCheckpoint }
 
 type Sets = DisjointSets<Text, Int>
 
@@ -9,6 +9,10 @@ fn three_keys() -> Sets {
   for (key, value) in [("a", 1), ("b", 2), ("c", 4)] { sets.add(key, value) }
   sets
 }
+
+fn values(sets: Sets) -> List<Int?> { ["a", "b", "c"].map(key => copy sets.value(key)) }
+
+data Mismatch {}
 
 fn plus(first: Int, second: Int) -> Int { first + second }
 
@@ -47,3 +51,63 @@ test "release_all on a copy leaves the original alone" {
   original.roll_back(p)
   expect original.value("a") == 1 and duplicate.value("a") == 3
 }
+
+test "an attempt that rolls back to a stale checkpoint is undone" {
+  var sets = three_keys()
+  p = sets.checkpoint()
+  sets.release(p)
+  expect sets.attempt((edit trial) => {
+    trial.union("a", "b", plus)
+    trial.roll_back(p)
+  }) fails StaleCheckpoint {}
+
+  expect sets.value("a") == 1
+}
+
+test "an attempt whose checkpoint is released says that it wasn't undone, however its work ends" {
+  (does_release_all, does_work_fail) = (each(false, true), each(false, true))
+  var sets = three_keys()
+  p = sets.checkpoint()
+  expect sets.attempt((edit trial) => {
+    trial.union("a", "b", plus)
+    if does_release_all { trial.release_all() } else { trial.release(p) }
+    if does_work_fail { fail Mismatch {} }
+  }) fails LostCheckpoint {}
+
+  expect sets.value("a") == 3
+}
+
+// Makes an attempt that joins b and c and then releases `q`, and passes on its LostCheckpoint.
+fn lose_an_attempt(edit sets: Sets, q: Checkpoint<Text, Int>) {
+  expect sets.attempt((edit trial) => {
+    trial.union("b", "c", plus)
+    trial.release(q)
+  }) fails LostCheckpoint {}
+
+  expect sets.value("a") == 7
+  fail LostCheckpoint {}
+}
+
+test "an attempt that's undone doesn't pass on an inner one's LostCheckpoint" {
+  var sets = three_keys()
+  expect sets.attempt((edit trial) => {
+    trial.union("a", "b", plus)
+    q = trial.checkpoint()
+    lose_an_attempt(edit trial, q)
+  }) fails StaleCheckpoint {}
+
+  expect sets.group_count() == 3 and values(sets) == [1, 2, 4]
+}
+
+test "both attempts are lost if the inner one releases a checkpoint from before the outer" {
+  var sets = three_keys()
+  q = sets.checkpoint()
+  expect sets.attempt((edit trial) => {
+    trial.union("a", "b", plus)
+    lose_an_attempt(edit trial, q)
+  }) fails LostCheckpoint {}
+
+  expect sets.value("a") == 7
+}
+
+expect "{LostCheckpoint {}}" == "the attempt's checkpoint was closed, so its changes weren't undone"
