@@ -1,6 +1,6 @@
 // Laws about several calls, in terms of what a user can see. This file is only here for its proofs,
 // and the package's users can't import it.
-import ./disjoint { Checkpoint, DisjointSets, StaleCheckpoint }
+import ./disjoint { Checkpoint, DisjointSets, LostCheckpoint, StaleCheckpoint }
 import ./groups { State }
 import ./order  // This has a release prove the law about the order of unions too.
 
@@ -15,14 +15,27 @@ pub type Step =
   | release(Point)
   | release_all
 
-// A step, or an attempt at more jobs, which is abandoned if its outcome is none.
-pub type Job = step(Step) | attempt(List<Job>, Int?)
+// How an attempt's work ends. It returns, fails in its own way, or passes on a StaleCheckpoint or
+// a LostCheckpoint.
+pub type Ending = returned(Int) | abandoned | stale | lost
+
+// A step, or an attempt at more jobs.
+pub type Job = step(Step) | attempt(List<Job>, Ending)
 
 pub data Overflow {}
 pub data Abandoned {}
 
 // It's a merge that can fail, and whose arguments can't be swapped.
 fn difference(first: Int, second: Int) -> Int { first.checked_sub(second) else fail Overflow {} }
+
+fn end_with(ending: Ending) -> Int {
+  match ending {
+    :returned(outcome) => outcome
+    :abandoned => fail Abandoned {}
+    :stale => fail StaleCheckpoint {}
+    :lost => fail LostCheckpoint {}
+  }
+}
 
 // Takes a step, and carries on if it's refused.
 fn take_step(edit sets: Sets, step: Step) {
@@ -44,7 +57,7 @@ fn do_jobs(edit sets: Sets, jobs: [Job]) {
   for job in jobs {
     match job {
       :step(step) => take_step(edit sets, step)
-      :attempt(inner, outcome) => _ = attempt_jobs(edit sets, inner, outcome) catch _ {}
+      :attempt(inner, ending) => _ = attempt_jobs(edit sets, inner, ending) catch _ {}
     }
   }
 }
@@ -149,39 +162,43 @@ pub fn copy_and_open_on_each(edit original: Sets) -> Copied {
 
 // All that a closure can do is to leave some sets behind, and return or fail. This one may leave
 // any at all, so that `attempt`'s own claims are proved for whatever a closure does.
-pub fn attempt_anything(edit sets: Sets, left: Sets, outcome: Int?) -> Int {
-  // The closure's own failure always means that the sets are as they were. Only sets that had
-  // guessed a random stamp could pass for those that the attempt began with.
-  claim if fails Abandoned(_) {
+pub fn attempt_anything(edit sets: Sets, left: Sets, ending: Ending) -> Int {
+  // Any failure but LostCheckpoint means that the sets are as they were. Only sets that had guessed
+  // a random stamp could pass for those that the attempt began with.
+  claim if fails and not fails LostCheckpoint(_) {
     identical(sets.state(), (old sets).state())
       or any Random.below(count) returned drawn { count == (1 << 63) - 1 and left.has_stamp(drawn) }
   }
 
   // Any other ending keeps what the closure left.
-  claim if not fails Abandoned(_) { identical(sets.state(), left.state()) }
+  claim if succeeds { identical(sets.state(), left.state()) }
+  claim if fails LostCheckpoint(_) { identical(sets, left) }
 
   sets.attempt((edit trial) => {
     trial = left
-    outcome else fail Abandoned {}
+    end_with(ending)
   })
 }
 
-// An attempt whose work makes any of the calls, and then ends with `outcome` or abandons it.
-pub fn attempt_jobs(edit sets: Sets, jobs: [Job], outcome: Int?) -> Int {
+// An attempt whose work makes any of the calls, and then ends in any way.
+pub fn attempt_jobs(edit sets: Sets, jobs: [Job], ending: Ending) -> Int {
   claim sets.keeps_checkpoints_of(old sets)
-  claim if succeeds { outcome == result }
-  claim if fails Abandoned(_) {
-    outcome is none and identical(sets.state(), (old sets).state())
-  }
+  claim if fails and not fails LostCheckpoint(_) { identical(sets.state(), (old sets).state()) }
+
+  // Unless it's lost, it ends as its work did, except that it turns a LostCheckpoint into a
+  // StaleCheckpoint.
+  claim if succeeds { ending == :returned(result) }
+  claim if fails Abandoned(_) { ending is :abandoned }
+  claim if fails StaleCheckpoint(_) { ending is :stale | :lost }
 
   // The checkpoints that are open afterward are just those that were before.
-  claim if not fails StaleCheckpoint(_) {
+  claim if not fails LostCheckpoint(_) {
     every point: Point { sets.is_open(point) == (old sets).is_open(point) }
   }
 
   sets.attempt((edit trial) => {
     do_jobs(edit trial, jobs)
-    outcome else fail Abandoned {}
+    end_with(ending)
   })
 }
 

@@ -35,7 +35,8 @@ fn paired(first: Text, second: Text) -> Text { "({first} {second})" }
 
 data Refused {}
 
-type Ending = kept | undone | stale
+// How an attempt ends, or its work. The last three are the types that it can fail with.
+type Ending = kept | refused | stale | lost
 
 type Step =
   | add(u8)
@@ -45,7 +46,7 @@ type Step =
   | roll_back(u8)
   | release(u8)
   | release_all
-  | attempt(List<Step>, Bool)
+  | attempt(List<Step>, Ending)
   | copy_to_spare
   | swap_with_spare
 
@@ -144,7 +145,7 @@ fn Trial.release_all(edit self) {
   for edit world in @saved { world = none }
 }
 
-fn Trial.attempt(edit self, steps: [Step], is_kept: Bool) {
+fn Trial.attempt(edit self, steps: [Step], work_ending: Ending) {
   at = @saved.size
   @checkpoints.push(none)
   @saved.push(@world)
@@ -158,22 +159,27 @@ fn Trial.attempt(edit self, steps: [Step], is_kept: Bool) {
     }
 
     swap(edit trial, edit @sets)
-    if not is_kept { fail Refused {} }
-    Ending.kept
+    match work_ending {
+      :kept => Ending.kept
+      :refused => fail Refused {}
+      :stale => fail StaleCheckpoint {}
+      :lost => fail LostCheckpoint {}
+    }
   }) catch failure {
     match failure {
-      Refused(_) => Ending.undone
-      LostCheckpoint(_) | StaleCheckpoint(_) => Ending.stale
+      Refused(_) => Ending.refused
+      StaleCheckpoint(_) => Ending.stale
+      LostCheckpoint(_) => Ending.lost
     }
   }
 
   @sets = sets
   if @saved[at] is some(world) {
-    expect ending == if is_kept { :kept } else { :undone }
-    if not is_kept { @world = world }
+    expect ending == if work_ending is :lost { :stale } else { work_ending }
+    if work_ending is not :kept { @world = world }
     for closed in at..@saved.size { @saved[closed] = none }
   } else {
-    expect ending == :stale
+    expect ending == :lost
   }
 }
 
@@ -200,7 +206,7 @@ fn Trial.run(edit self, step: Step) {
     :roll_back(pick) => if made > 0 { @roll_back(made - 1 - Int(pick) % made) }
     :release(pick) => if made > 0 { @release(made - 1 - Int(pick) % made) }
     :release_all => @release_all()
-    :attempt(steps, is_kept) => @attempt(steps, is_kept)
+    :attempt(steps, ending) => @attempt(steps, ending)
     :copy_to_spare => @spare = Spare { sets: @sets, world: @world, saved: @saved }
     :swap_with_spare => @swap_with_spare()
   }
@@ -242,7 +248,7 @@ test "any steps on a few keys agree with the model" (steps: List<Step>) {
 test "two abandoned attempts that each swap in other sets agree with the model" {
   var trial = Trial { key_limit: 5 }
   trial.add(0)
-  for _ in 0..2 { trial.run(:attempt([:swap_with_spare], false)) }
+  for _ in 0..2 { trial.run(:attempt([:swap_with_spare], :refused)) }
 }
 
 fn random_step(edit rng: random.Rng, max_nesting: Int) -> Step {
@@ -254,7 +260,10 @@ fn random_step(edit rng: random.Rng, max_nesting: Int) -> Step {
     14..=16 => :checkpoint
     17 | 18 => :roll_back(a % 6)
     19 => if b < 4 { :release_all } else { :release(a % 3) }
-    else => :attempt(List.filled_by(a % 6, _ => random_step(edit rng, max_nesting - 1)), b % 2 == 0)
+    else => :attempt(
+      List.filled_by(a % 6, _ => random_step(edit rng, max_nesting - 1)),
+      if b % 2 == 0 { :kept } else { Ending.all[1 + b % 3] },
+    )
   }
 }
 
