@@ -1,15 +1,7 @@
 # Notes
 
 ## Open questions
-- **Is it all right that `checkpoint` and `attempt` need the grant `may use Random`?** A copy of the
-  sets is the same value as the original, so only something from outside can make their next
-  checkpoints differ. Without a random stamp, one's checkpoint would silently roll the other back.
-  The price is that code which may use no ports can't roll back at all. The other ways are to forbid
-  copies, or to drop the rule about them below.
-- **Should `attempt` have a failure of its own, for when it couldn't roll back?** Today that's
-  `StaleCheckpoint`, which it also passes on from a closure that it did undo. So a caller can't tell
-  from that failure whether the changes stayed. A new type would say so, but would break callers
-  that match on the failure.
+None.
 
 ## Rules that must always hold
 1. Two keys are together exactly when a chain of unions that haven't been rolled back connects them.
@@ -22,15 +14,14 @@
 6. A lookup takes logarithmic time, and a rollback costs only as much as the changes that it undoes.
 7. After `release_all`, my groups are as they were, no earlier checkpoint ever works on those sets
    again, and they hold no replaced value.
+8. If `attempt` fails with anything but `LostCheckpoint`, my keys, groups and values are exactly as
+   they were before that call, however attempts are nested.
+9. No call but `checkpoint` and `attempt` needs `may use Random`.
 
 ## Other rules
 - `UnknownKey` says whether a union's first or second key is unknown. If both are, it's the first.
-- If an attempt's closure releases or rolls back to a checkpoint from before the attempt, the sets
-  stay as the closure left them, and `attempt` fails with `StaleCheckpoint`, whatever the closure
-  returned or failed with.
-- The same goes if the closure leaves other sets in place of the ones that it was given, unless
-  they're a copy that was made inside this attempt.
-- If the closure fails with a `StaleCheckpoint` of its own, as by using one that was already stale,
-  the attempt is undone as for any other failure.
+- If an attempt's closure leaves other sets in place of the ones that it was given, they stay, and
+  `attempt` fails with `LostCheckpoint`. The exception is a copy that was made inside this attempt
+  and still has its checkpoint.
 - A copy of the sets has the checkpoints that were open when it was made. Those that either opens
   afterward belong to that one alone. Other sets refuse them with `StaleCheckpoint`.

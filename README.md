@@ -38,11 +38,11 @@ demo/main.stet has a longer example, with a type checker that picks an overload.
 | `release(checkpoint)` | Keeps the changes. The checkpoint and those inside it become stale. An outer one can still undo the changes. |
 | `release_all()` | Keeps the changes, and makes every open checkpoint of these sets stale, even one that you have no name for. It drops the values that were kept for rolling back. |
 | `is_open(checkpoint)` | Is false once it's stale. `roll_back` and `release` then fail with `StaleCheckpoint`. |
-| `attempt((edit trial) => …)` | Runs the closure inside a checkpoint of its own, and rolls back if the closure fails. |
+| `attempt((edit trial) => …)` | Runs the closure inside a checkpoint of its own, and rolls back if the closure fails. Fails with `LostCheckpoint` if that checkpoint isn't open at the end, and then the sets stay as the closure left them. Any other failure means that it was undone. |
 
 A checkpoint belongs to the sets that opened it, and to copies of them that are made while it's open. Other sets refuse it as stale. They tell by a random stamp, so the chance of a mistake is about 1 in 2^63. Only `checkpoint` and `attempt` use Random.
 
-If an attempt's closure can itself fail with `StaleCheckpoint`, as when it makes a nested attempt, the compiler refuses a plain `catch e`. Catch your own failure by its type, as in `catch Mismatch(e)`.
+An attempt loses its checkpoint if the closure calls `release_all`, or releases or rolls back to a checkpoint from before the attempt. An attempt that's undone passes on its closure's failure, except that a `LostCheckpoint`, as from an inner attempt, becomes a `StaleCheckpoint`. A plain `catch e` works around nested attempts, and so does a catch by type, such as `catch Mismatch(e)`.
 
 If you call `checkpoint` or `attempt` on several sets in a test that has parameters, give it `with Random = FakeRandom.new()`, from `clock`. Otherwise Stet generates the stamps, and they may be equal.
 
@@ -68,8 +68,9 @@ Checkpoints and attempts:
 - Rolling back restores the keys, groups, values, representatives and counts that there were at the checkpoint, whatever was added, joined, attempted, released or rolled back in between.
 - `release_all` leaves the keys, groups, values and representatives as they were, and no earlier checkpoint ever opens again. The sets then keep no replaced value through any adds, unions, rollbacks and releases, until you open another checkpoint. With none open, it changes nothing.
 - A rollback or a release is refused exactly when its checkpoint is stale. Each makes just the checkpoints stale that the table says, and no call opens a stale one again.
-- An attempt whose closure succeeds keeps its changes and returns its result. One whose closure fails is undone, and fails. Either way, the checkpoints that are open afterward are just those that were before. That holds however deeply attempts are nested, unless the closure releases or rolls back to a checkpoint from before the attempt, or assigns other sets. Then the sets stay as it left them, and `attempt` fails with `StaleCheckpoint`.
-- Even if the closure assigns other sets, `attempt` only passes on its failure once your own are back as they were, provided that the random stamps differ.
+- `attempt` fails with `LostCheckpoint` exactly when its own checkpoint isn't open at the end of the closure. The sets then stay as the closure left them.
+- Otherwise, an attempt whose closure succeeds keeps its changes and returns its result. One whose closure fails is undone, and fails with the same type of failure, or with `StaleCheckpoint` in place of `LostCheckpoint`. Either way, the checkpoints that are open afterward are just those that were before. That holds however deeply attempts are nested.
+- Even if the closure assigns other sets, any failure but `LostCheckpoint` means that your own are back as they were, provided that the random stamps differ.
 - A copy has the checkpoints that were open. If it and the original then each open one, the other refuses it, provided that the two random stamps differ.
 
 Costs:

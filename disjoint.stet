@@ -57,7 +57,9 @@ StaleCheckpoint is Shown {
 pub data LostCheckpoint {}
 
 LostCheckpoint is Shown {
-  fn text(self) -> Text { "the attempt's checkpoint was closed, so its changes weren't undone" }
+  fn text(self) -> Text {
+    "the attempt's checkpoint was closed, so its changes weren't undone"
+  }
 }
 
 pub data DuplicateKey {}
@@ -333,12 +335,15 @@ pub fn DisjointSets.release_all(edit self) {
 // Runs `work`, and keeps its changes if it succeeds. If it fails, they're rolled back and its
 // failure is passed on. Either way, no checkpoint that it opened is left open.
 //
-// `work` mustn't release or roll back to a checkpoint from before the attempt, or leave other sets
-// in place of these, since there's then no state to return to. If it does, the sets stay as it left
-// them, checkpoints and all, and this fails with StaleCheckpoint.
+// If `work` calls `release_all`, releases or rolls back to a checkpoint from before the attempt, or
+// leaves other sets in place of these, there's no state to return to. The sets then stay as it left
+// them, checkpoints and all, and this fails with LostCheckpoint.
+//
+// Any other failure means that the work was undone. So if that work failed with a LostCheckpoint,
+// as from an inner attempt, this fails with StaleCheckpoint instead.
 pub fn DisjointSets.attempt<K, V, R, E>(
   edit self,
-  work: fn(edit DisjointSets<K, V>) -> R fails E,
+  work: fn(edit DisjointSets<K, V>) -> R fails LostCheckpoint | StaleCheckpoint | E,
 ) -> ignorable R fails LostCheckpoint | StaleCheckpoint | E uses Random {
   spec was = old self
 
@@ -358,34 +363,39 @@ pub fn DisjointSets.attempt<K, V, R, E>(
       if left.is_open(own) {
         succeeds and identical(result, outcome) and identical(@state(), left.state())
       } else {
-        fails StaleCheckpoint and identical(self, left)
+        fails LostCheckpoint and identical(self, left)
       }
     }
   } except [work]
 
-  // Work that fails is undone.
+  // Work that fails is undone. `attempt_jobs`, in proved.stet, says which failure is passed on.
   claim every DisjointSets<K, V>.checkpoint(_) returned own {
     every run_work<K, V, R>(left, _) failed _ {
       if left.is_open(own) {
-        fails and not fails StaleCheckpoint and identical(some(@state()), left.saved(own))
+        fails and not fails LostCheckpoint and identical(some(@state()), left.saved(own))
       } else {
-        fails StaleCheckpoint and identical(self, left)
+        fails LostCheckpoint and identical(self, left)
       }
     }
   } except [work]
 
   // Its own checkpoint is closed, with all that the work opened.
-  claim if not fails StaleCheckpoint { @marks.size == was.marks.size }
+  claim if not fails LostCheckpoint { @marks.size == was.marks.size }
 
   claim Node.parent never called except [work]
 
   start = @checkpoint()
   outcome = run_work(edit self, work) catch failure {
+    if not @is_open(start) { fail LostCheckpoint {} }
     @roll_back(start)
     @release(start)
-    fail failure
+    match failure {
+      LostCheckpoint(_) => fail StaleCheckpoint {}
+      else => fail failure
+    }
   }
 
+  if not @is_open(start) { fail LostCheckpoint {} }
   @release(start)
   outcome
 }
@@ -394,8 +404,8 @@ pub fn DisjointSets.attempt<K, V, R, E>(
 // as the work left them.
 fn run_work<K: Key + Copy, V: Owned, R, E>(
   edit trial: DisjointSets<K, V>,
-  work: fn(edit DisjointSets<K, V>) -> R fails E,
-) -> R fails E {
+  work: fn(edit DisjointSets<K, V>) -> R fails LostCheckpoint | StaleCheckpoint | E,
+) -> R fails LostCheckpoint | StaleCheckpoint | E {
   work(edit trial)
 }
 

@@ -299,7 +299,7 @@ test "an attempt says so if its work closes the checkpoint that it needs" {
     trial.union("a", "b", joined)
     trial.release(outer)
     if does_work_fail { fail Refused {} }
-  }) fails StaleCheckpoint {}
+  }) fails LostCheckpoint {}
 
   expect sets.value("a") == "ab"
 }
@@ -314,7 +314,7 @@ test "an attempt doesn't roll back to where another attempt began" {
   expect sets.attempt((edit trial) => {
     trial = candidate
     fail Refused {}
-  }) fails StaleCheckpoint {}
+  }) fails LostCheckpoint {}
 
   expect contents(sets) == contents(candidate)
 }
@@ -324,7 +324,7 @@ test "an attempt says so if its sets are swapped with those of another attempt" 
   ours.attempt((edit our_trial) => {
     expect theirs.attempt((edit their_trial) => {
       swap(edit our_trial, edit their_trial)
-    }) fails StaleCheckpoint {}
+    }) fails LostCheckpoint {}
 
     // Ours are untouched, so the outer attempt can go on once it has them back.
     swap(edit our_trial, edit theirs)

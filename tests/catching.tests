@@ -23,7 +23,9 @@ test "a plain catch around nested attempts gets the inner one's failure" {
     })
 
     false
-  }) catch e { e is Mismatch { key: "c" } }
+  }) catch e {
+    e is Mismatch { key: "c" }
+  }
 
   expect is_caught and sets.group_count() == 3
 }
@@ -37,7 +39,9 @@ test "a catch by type around nested attempts gets it too" {
     })
 
     "none"
-  }) catch Mismatch(mismatch) { mismatch.key }
+  }) catch Mismatch(mismatch) {
+    mismatch.key
+  }
 
   expect key == "c" and sets.group_count() == 3
 }
@@ -50,7 +54,9 @@ test "a plain catch can go around work that rolls back or releases" {
   is_caught = sets.attempt((edit trial) => {
     if does_release { trial.release(stale) } else { trial.roll_back(stale) }
     false
-  }) catch e { e is StaleCheckpoint }
+  }) catch e {
+    e is StaleCheckpoint
+  }
 
   expect is_caught
 }

@@ -1,7 +1,9 @@
 // Compares the package with a slow model that's written from SPEC.md's words. The model lists the
 // unions that stand, searches them for chains, and copies itself for a checkpoint.
 import clock { FakeRandom }
-import disjoint { Checkpoint, DisjointSets, DuplicateKey, LostCheckpoint, StaleCheckpoint, UnknownKey }
+import disjoint {
+  Checkpoint, DisjointSets, DuplicateKey, LostCheckpoint, StaleCheckpoint, UnknownKey,
+}
 import random
 
 // A test with parameters would otherwise get generated stamps, such as 0 twice, and nothing can
