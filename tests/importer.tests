@@ -1,4 +1,4 @@
-// What a program that imports the package sees when checkpoints are closed.
+// What a program that imports the package sees when checkpoints are closed and attempts fail.
 import disjoint { Checkpoint, DisjointSets, LostCheckpoint, StaleCheckpoint }
 
 type Sets = DisjointSets<Text, Int>
@@ -12,7 +12,7 @@ fn three_keys() -> Sets {
 
 fn values(sets: Sets) -> List<Int?> { ["a", "b", "c"].map(key => copy sets.value(key)) }
 
-data Mismatch {}
+data Mismatch { key: Text }
 
 fn plus(first: Int, second: Int) -> Int { first + second }
 
@@ -71,7 +71,7 @@ test "an attempt whose checkpoint is released says that it wasn't undone, howeve
   expect sets.attempt((edit trial) => {
     trial.union("a", "b", plus)
     if does_release_all { trial.release_all() } else { trial.release(p) }
-    if does_work_fail { fail Mismatch {} }
+    if does_work_fail { fail Mismatch { key: "b" } }
   }) fails LostCheckpoint {}
 
   expect sets.value("a") == 3
@@ -111,3 +111,51 @@ test "both attempts are lost if the inner one releases a checkpoint from before 
 }
 
 expect "{LostCheckpoint {}}" == "the attempt's checkpoint was closed, so its changes weren't undone"
+
+test "a plain catch around nested attempts gets the inner one's failure" {
+  var sets = three_keys()
+  is_caught = sets.attempt((edit outer) => {
+    outer.union("a", "b", plus)
+    outer.attempt((edit inner) => {
+      inner.union("b", "c", plus)
+      fail Mismatch { key: "c" }
+    })
+
+    false
+  }) catch e {
+    e is Mismatch { key: "c" }
+  }
+
+  expect is_caught and sets.group_count() == 3
+}
+
+test "a catch by type around nested attempts gets it too" {
+  var sets = three_keys()
+  key = sets.attempt((edit outer) => {
+    outer.attempt((edit inner) => {
+      inner.union("b", "c", plus)
+      fail Mismatch { key: "c" }
+    })
+
+    "none"
+  }) catch Mismatch(mismatch) {
+    mismatch.key
+  }
+
+  expect key == "c" and sets.group_count() == 3
+}
+
+test "a plain catch can go around work that rolls back or releases" {
+  does_release = each(false, true)
+  var sets = three_keys()
+  stale = sets.checkpoint()
+  sets.release(stale)
+  is_caught = sets.attempt((edit trial) => {
+    if does_release { trial.release(stale) } else { trial.roll_back(stale) }
+    false
+  }) catch e {
+    e is StaleCheckpoint
+  }
+
+  expect is_caught
+}
