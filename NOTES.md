@@ -1,7 +1,10 @@
 # Notes
 
 ## Open questions
-None.
+- **Is it all right that a generic helper has to name the package's failures?** If a helper takes a
+  closure that `fails E` and hands it to `attempt`, Stet lets no code in `attempt` see that the
+  failure is an inner attempt's `LostCheckpoint`. So it's passed on as it is, though the work was
+  undone. Rule 8 still holds. README.md says how to declare the closure so that this can't happen.
 
 ## Rules that must always hold
 1. Two keys are together exactly when a chain of unions that haven't been rolled back connects them.

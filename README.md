@@ -44,6 +44,8 @@ A checkpoint belongs to the sets that opened it, and to copies of them that are 
 
 An attempt loses its checkpoint if the closure calls `release_all`, or releases or rolls back to a checkpoint from before the attempt. An attempt that's undone passes on its closure's failure, except that a `LostCheckpoint`, as from an inner attempt, becomes a `StaleCheckpoint`. A plain `catch e` works around nested attempts, and so does a catch by type, such as `catch Mismatch(e)`.
 
+If a generic function of yours hands its closure on to `attempt`, declare that closure with `fails LostCheckpoint | StaleCheckpoint | E`. With just `fails E`, `attempt` can't see what the failure is, so it passes on an inner attempt's `LostCheckpoint` even though it has undone the work.
+
 If you call `checkpoint` or `attempt` on several sets in a test that has parameters, give it `with Random = FakeRandom.new()`, from `clock`. Otherwise Stet generates the stamps, and they may be equal.
 
 ## Costs
@@ -80,7 +82,7 @@ Costs:
 ### Where the proofs stop
 They're checked for Int and Text keys with Int values, and the laws about several calls for Text keys. Those laws are in proved.stet and order.stet. The count of `merge`'s calls is proved with one merge, which can fail. The proofs are about calls that return, so they don't rule out a panic.
 
-The laws about checkpoints cover the calls in the table. They don't cover assigning other sets to your variable, except where they say so.
+The laws about checkpoints cover the calls in the table. They don't cover assigning other sets to your variable, except where they say so. Nor do those about `LostCheckpoint` cover one that's hidden in a generic function's `E`, as described above.
 
 ## What's only tested
 - Other types of key and value.

@@ -340,7 +340,8 @@ pub fn DisjointSets.release_all(edit self) {
 // them, checkpoints and all, and this fails with LostCheckpoint.
 //
 // Any other failure means that the work was undone. So if that work failed with a LostCheckpoint,
-// as from an inner attempt, this fails with StaleCheckpoint instead.
+// as from an inner attempt, this fails with StaleCheckpoint instead. It can't see one that a
+// generic caller passes as E, so such a caller should list the same failures as `work` does.
 pub fn DisjointSets.attempt<K, V, R, E>(
   edit self,
   work: fn(edit DisjointSets<K, V>) -> R fails LostCheckpoint | StaleCheckpoint | E,

@@ -159,3 +159,28 @@ test "a plain catch can go around work that rolls back or releases" {
 
   expect is_caught
 }
+
+// A generic helper has to name these two failures. Inside E, `attempt` couldn't see them.
+fn try_overload<E>(
+  edit sets: Sets,
+  work: fn(edit Sets) fails LostCheckpoint | StaleCheckpoint | E,
+) {
+  sets.attempt(work)
+}
+
+test "a generic helper that names the failures tells when it was undone, as attempt does" {
+  var sets = three_keys()
+  is_stale = {
+    try_overload(edit sets, (edit trial) => {
+      trial.union("a", "b", plus)
+      q = trial.checkpoint()
+      lose_an_attempt(edit trial, q)
+    })
+
+    false
+  } catch e {
+    e is StaleCheckpoint
+  }
+
+  expect is_stale and values(sets) == [1, 2, 4]
+}
