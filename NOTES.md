@@ -1,25 +1,32 @@
 # Notes
 
 ## Open questions
-- **Is it all right that a generic helper has to name the package's failures?** If a helper takes a
-  closure that `fails E` and hands it to `attempt`, Stet lets no code in `attempt` see that the
-  failure is an inner attempt's `LostCheckpoint`. So it's passed on as it is, though the work was
-  undone. Rule 8 still holds. README.md says how to declare the closure so that this can't happen.
+None.
 
 ## Rules that must always hold
 1. Two keys are together exactly when a chain of unions that haven't been rolled back connects them.
 2. A group's size is the number of its keys, and its value is the merge of their values, each used
-   once. If the merge is associative and commutative, the order of the unions doesn't matter.
-3. Rolling back gives me exactly the keys, groups and values that I had at the checkpoint.
+   once. An updated value stands in for those of the keys that the group had then. If the merge is
+   associative and commutative, the order of the unions between two updates doesn't matter.
+3. Rolling back gives me exactly the keys, groups, values and lists that I had at the checkpoint,
+   whatever I updated in between.
 4. A stale checkpoint is refused, and never becomes usable again.
-5. A call that's refused, a merge that fails and a union of keys that are already together change
-   nothing.
+5. A call that's refused, a merge or an update that fails, and a union of keys that are already
+   together change nothing.
 6. A lookup takes logarithmic time, and a rollback costs only as much as the changes that it undoes.
 7. After `release_all`, my groups are as they were, no earlier checkpoint ever works on those sets
    again, and they hold no replaced value.
 8. If `attempt` fails with anything but `LostCheckpoint`, my keys, groups and values are exactly as
    they were before that call, however attempts are nested.
 9. No call but `checkpoint` and `attempt` needs `may use Random`.
+10. An update changes its group's value and nothing else. With no checkpoint open, the old value
+    isn't kept.
+11. `members` gives exactly the keys that are together with mine, and the members of all the `groups`
+    are every key, once.
+12. A group that `changed_since` leaves out has just the keys and the value that it had at the
+    checkpoint.
+13. The cost of `members` doesn't depend on the keys outside the group, and `changed_since` costs
+    about a lookup for each change. A union and its undoing stay cheap however large both groups are.
 
 ## Other rules
 - `UnknownKey` says whether a union's first or second key is unknown. If both are, it's the first.
