@@ -29,6 +29,7 @@ demo/main.stet has a longer example, with a type checker that picks an overload.
 |-|-|
 | `add(key, value)` | Adds a key in a group of its own. Fails with `DuplicateKey` if it's there already. |
 | `union(a, b, merge)` | Joins two groups, whose value becomes `merge(a's value, b's value)`, and returns true. If the keys are together already, it returns false and doesn't call `merge`. Fails with `UnknownKey`, or with `merge`'s own failure, and then changes nothing. |
+| `update(key, change)` | Makes the group's value `change(its value)`, which later unions then merge. Fails with `MissingKey`, or with `change`'s own failure, and then changes nothing. |
 | `are_together(a, b)`, `has(key)` | Are false for a key that hasn't been added. |
 | `value(key)`, `group_size(key)` | Return the group's value or its number of keys, or none for an unknown key. |
 | `representative(key)` | Returns the key that stands for the group, or none. It stays the same until that group is joined to another, or a rollback changes it. |

@@ -32,9 +32,15 @@ pub type DisjointSets<K: Key + Copy, V: Owned> {
   // stale, and then it stays so. `attempt` is left out since its closure could do anything.
   claim every pub method except [attempt] { @keeps_checkpoints_of(old self) }
   // Only the lookups walk a tree, and each has its own limit.
-  claim every pub method except [union, are_together, group_size, value, representative, attempt] {
-    Node.parent never called
-  }
+  claim every pub method except [
+    union,
+    update,
+    are_together,
+    group_size,
+    value,
+    representative,
+    attempt,
+  ] { Node.parent never called }
 
 // The id tells a checkpoint from the others of these sets. A copy of the sets goes on to use the
 // same ids, so it takes the stamp, which is random, to tell it from those of other sets.
@@ -73,6 +79,12 @@ pub type UnknownKey = first | second
 
 UnknownKey is Shown {
   fn text(self) -> Text { "the union's {@name} key hasn't been added" }
+}
+
+pub data MissingKey {}
+
+MissingKey is Shown {
+  fn text(self) -> Text { "the key hasn't been added" }
 }
 
 pub fn DisjointSets.new() -> DisjointSets<K, V> {
@@ -176,6 +188,42 @@ pub fn DisjointSets.union<K, V, E>(
   }
 
   true
+}
+
+// Replaces the value of the key's group. `change` gets the present value and returns the new one.
+// It can refuse the update by failing, and then nothing changes.
+//
+// `change` lists MissingKey so that a caller's `catch` still compiles if it updates other sets.
+pub fn DisjointSets.update<K, V, E>(edit self, key: K, change: fn(V) -> V fails MissingKey | E)
+    fails MissingKey | E {
+  spec was = (old self).state()
+
+  claim if not was.has(key) { fails MissingKey }
+  claim if fails { identical(self, old self) }
+  claim @marks == old @marks
+
+  // The keys, groups, sizes and representatives all come from these two.
+  claim identical(@state().keys, was.keys) and identical(@state().forest, was.forest)
+
+  // The key's group has the new value, and the others keep theirs.
+  claim if succeeds {
+    was.value(key) is some(value) and every other: K {
+      identical(
+        @state().value(other),
+        if was.are_together(key, other) { some(change(value)) } else { was.value(other) },
+      )
+    }
+  }
+
+  claim Node.parent.calls.size <= was.lookup_limit(key) except [change]
+
+  root = @groups.root(key) else fail MissingKey {}
+  value = change(@groups.value(root))
+  updated = @groups.set_value(root, value)
+  if not @marks.is_empty() {
+    @log.push(updated)
+    @past = proof_only(@past + [was])
+  }
 }
 
 pub fn DisjointSets.has(self, key: K) -> Bool {

@@ -14,8 +14,8 @@ pub type Groups<K: Key + Copy, V: Owned> {
   claim every node, value in @values { (value is not none) == @forest.is_root(node) }
 
 // What it takes to undo a change. A join keeps the two values that it replaced, so that no merge
-// has to be inverted.
-pub type Change<V: Owned> = added | joined(Link, V, V)
+// has to be inverted. An update keeps its group's root and the one value.
+pub type Change<V: Owned> = added | joined(Link, V, V) | updated(u32, V)
 
 pub fn Groups.new() -> Groups<K, V> { Groups { keys: Set(), forest: Forest.new(), values: [] } }
 
@@ -87,6 +87,14 @@ pub fn Groups.join(edit self, first: u32, second: u32, take merged: V) -> Change
   :joined(link, child_value, parent_value)
 }
 
+pub fn Groups.set_value(edit self, root: u32, take value: V) -> Change<V> {
+  proved require @forest.is_root(root)
+  claim @state().follows((old self).state(), result)
+  claim result is :updated(node, _) and node == root and identical(@values[root], some(value))
+
+  :updated(root, replace_value(edit @values, root, value))
+}
+
 // Returns the value that a root had.
 fn replace_value<V: Owned>(edit values: List<V?>, root: u32, take value: V?) -> V {
   edit slot = values.get(root) else panic("each node has a place in values")
@@ -111,6 +119,7 @@ pub fn Groups.undo(edit self, take change: Change<V>, earlier: ProofOnly<State<K
       @values[link.child] = child_value
       @values[link.parent] = parent_value
     }
+    :updated(root, value) => @values[root] = value
   }
 }
 
@@ -169,6 +178,12 @@ pub spec fn State.follows(self, earlier: State<K, V>, change: Change<V>) -> Bool
         and every node, value in earlier.values {
           node == link.child or node == link.parent or identical(@values[node], value)
         }
+      :updated(root, replaced) => identical(@forest, earlier.forest)
+        and identical(@keys, earlier.keys)
+        and earlier.forest.is_root(root)
+        and identical(earlier.values[root], some(replaced))
+        and @values.size == size
+        and every node, value in earlier.values { node == root or identical(@values[node], value) }
     }
 }
 

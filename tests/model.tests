@@ -2,7 +2,7 @@
 // unions that stand, searches them for chains, and copies itself for a checkpoint.
 import clock { FakeRandom }
 import disjoint {
-  Checkpoint, DisjointSets, DuplicateKey, LostCheckpoint, StaleCheckpoint, UnknownKey,
+  Checkpoint, DisjointSets, DuplicateKey, LostCheckpoint, MissingKey, StaleCheckpoint, UnknownKey,
 }
 import random
 
@@ -44,6 +44,8 @@ type Step =
   | add(u8)
   | union(u8, u8)
   | refused_union(u8, u8)
+  | update(u8)
+  | refused_update(u8)
   | checkpoint
   | roll_back(u8)
   | release(u8)
@@ -70,6 +72,7 @@ type Trial {
   spare: Spare = Spare {},
   add_count: Int = 0,
   merge_count: Int = 0,
+  change_count: Int = 0,
 }
 
 fn Trial.add(edit self, key: Int) {
@@ -119,6 +122,29 @@ fn Trial.union(edit self, first: Int, second: Int, is_refused: Bool) {
       @world.representatives[key] = representative
     }
   }
+}
+
+// Makes an update, and counts the calls of its change.
+fn Trial.try_update(edit self, key: Int, is_refused: Bool) {
+  @sets.update(key, value => {
+    @change_count += 1
+    if is_refused { fail Refused {} }
+    "[{value}]"
+  })
+}
+
+fn Trial.update(edit self, key: Int, is_refused: Bool) {
+  @change_count = 0
+  if not @world.values.has(key) {
+    expect @try_update(key, is_refused) fails MissingKey {}
+  } else if is_refused {
+    expect @try_update(key, is_refused) fails Refused {}
+  } else {
+    @try_update(key, is_refused)
+    for member in @world.group(key) { @world.values[member] = "[{@world.values[member]}]" }
+  }
+
+  expect @change_count == Int(@world.values.has(key))
 }
 
 fn Trial.roll_back(edit self, at: Int) {
@@ -201,6 +227,8 @@ fn Trial.run(edit self, step: Step) {
     :add(key) => @add(Int(key) % keys)
     :union(a, b) => @union(Int(a) % keys, Int(b) % keys, false)
     :refused_union(a, b) => @union(Int(a) % keys, Int(b) % keys, true)
+    :update(key) => @update(Int(key) % keys, false)
+    :refused_update(key) => @update(Int(key) % keys, true)
     :checkpoint => {
       @checkpoints.push(@sets.checkpoint())
       @saved.push(@world)
@@ -255,13 +283,15 @@ test "two abandoned attempts that each swap in other sets agree with the model" 
 
 fn random_step(edit rng: random.Rng, max_nesting: Int) -> Step {
   (a, b) = (u8(rng.below(20)), u8(rng.below(20)))
-  match rng.below(if max_nesting > 0 { 23 } else { 20 }) {
+  match rng.below(if max_nesting > 0 { 27 } else { 24 }) {
     0..=4 => :add(a)
     5..=12 => :union(a, b)
     13 => :refused_union(a, b)
     14..=16 => :checkpoint
     17 | 18 => :roll_back(a % 6)
     19 => if b < 4 { :release_all } else { :release(a % 3) }
+    20..=22 => :update(a)
+    23 => :refused_update(a)
     else => :attempt(
       List.filled_by(a % 6, _ => random_step(edit rng, max_nesting - 1)),
       if b % 2 == 0 { :kept } else { Ending.all[1 + b % 3] },
@@ -272,7 +302,7 @@ fn random_step(edit rng: random.Rng, max_nesting: Int) -> Step {
 // Generated lists are too short to grow deep trees below several checkpoints.
 test "a long run on more keys agrees with the model" {
   var rng = random.new(each(0..8)), trial = Trial { key_limit: 20 }
-  for _ in 0..300 { trial.run(random_step(edit rng, 3)) }
+  for _ in 0..360 { trial.run(random_step(edit rng, 3)) }
 }
 
 // Key k has the value 10^k, so a digit of a sum says how often that key's value was used.

@@ -1,0 +1,118 @@
+// What a program that imports the package sees when it updates groups and lists them.
+import disjoint { DisjointSets, MissingKey }
+
+type Sets = DisjointSets<Text, Int>
+
+// Each sum of these values shows which keys went into it.
+fn five_keys() -> Sets {
+  var sets = Sets.new()
+  for at, key in ["a", "b", "c", "d", "e"] { sets.add(key, 1 << at) }
+  sets
+}
+
+fn values(sets: Sets) -> List<Int?> { ["a", "b", "c", "d", "e"].map(key => copy sets.value(key)) }
+
+fn representatives(sets: Sets, keys: [Str]) -> List<Text> {
+  keys.map(key => copy sets.representative(key) else panic("the key was added"))
+}
+
+fn plus(first: Int, second: Int) -> Int { first + second }
+
+data Mismatch { value: Int }
+
+fn refuse(value: Int) -> Int { fail Mismatch { value } }
+
+test "an update changes just its group's value, and a later union merges the new one" {
+  var sets = five_keys()
+  sets.union("a", "b", plus)
+  before = representatives(sets, ["a", "b"])
+  sets.update("b", value => value + 10)
+  expect values(sets) == [13, 13, 4, 8, 16]
+  expect sets.group_size("a") == 2 and representatives(sets, ["a", "b"]) == before
+
+  sets.union("b", "c", plus)
+  expect sets.value("a") == 17
+  expect sets.update("z", _ => panic("there's no value to change")) fails MissingKey {}
+  expect sets.update("a", refuse) fails Mismatch { value: 17 }
+  expect values(sets) == [17, 17, 17, 8, 16] and not sets.has("z")
+}
+
+expect "{MissingKey {}}" == "the key hasn't been added"
+
+test "rolling back undoes updates and unions that were mixed" {
+  var sets = five_keys()
+  p = sets.checkpoint()
+  sets.update("a", _ => 100)
+  sets.union("a", "b", plus)
+  q = sets.checkpoint()
+  sets.update("b", _ => 7)
+  sets.union("b", "c", plus)
+  sets.update("c", value => value * 2)
+  expect sets.value("a") == 22
+
+  sets.roll_back(q)
+  expect values(sets) == [102, 102, 4, 8, 16]
+  sets.roll_back(p)
+  expect values(sets) == [1, 2, 4, 8, 16]
+}
+
+test "a plain catch and a catch by type both work around an update" {
+  (key, expected) = each(("z", "missing"), ("c", "refused 4"))
+  var sets = five_keys(), plainly = "", by_type = ""
+  sets.update(key, refuse) catch e {
+    plainly = match e {
+      MissingKey(_) => "missing"
+      Mismatch(mismatch) => "refused {mismatch.value}"
+    }
+  }
+
+  {
+    sets.update(key, refuse) catch MissingKey(_) { by_type = "missing" }
+  } catch Mismatch(mismatch) {
+    by_type = "refused {mismatch.value}"
+  }
+
+  expect plainly == expected and by_type == expected
+}
+
+// A change that fails with MissingKey itself.
+fn update_other_sets(value: Int) -> Int {
+  var other = Sets.new()
+  other.update("a", _ => value)
+  value
+}
+
+test "both catches work when the change passes on a MissingKey from other sets" {
+  var sets = five_keys(), caught = 0
+  sets.update("a", update_other_sets) catch e { caught += Int(e is MissingKey) }
+  sets.update("a", update_other_sets) catch MissingKey(_) { caught += 1 }
+  sets.update("a", value => refuse(update_other_sets(value))) catch e {
+    caught += Int(e is MissingKey)
+  }
+
+  expect caught == 3 and sets.value("a") == 1
+}
+
+test "an attempt is undone by an update of an unknown key" {
+  var sets = five_keys(), is_caught = false
+  sets.attempt((edit trial) => {
+    trial.update("a", _ => 100)
+    trial.update("z", _ => 100)
+  }) catch e {
+    is_caught = e is MissingKey
+  }
+
+  expect is_caught and sets.value("a") == 1
+}
+
+unique type Ticket { number: Int }
+
+test "a value that can't be copied can be updated and restored" {
+  var sets = DisjointSets<Text, Ticket>.new()
+  sets.add("a", Ticket { number: 1 })
+  p = sets.checkpoint()
+  sets.update("a", ticket => Ticket { number: ticket.number + 1 })
+  expect sets.value("a")?.number == 2
+  sets.roll_back(p)
+  expect sets.value("a")?.number == 1
+}
