@@ -39,6 +39,7 @@ pub type DisjointSets<K: Key + Copy, V: Owned> {
     group_size,
     value,
     representative,
+    members,
     attempt,
   ] { Node.parent never called }
 
@@ -270,6 +271,13 @@ pub fn DisjointSets.representative(self, key: K) -> read K? {
   }
 
   @groups.keys.key_at(try @groups.root(key))
+}
+
+// Returns the keys of this key's group, in the order they were added.
+pub fn DisjointSets.members(self, key: K) -> List<K>? {
+  claim Node.parent.calls.size <= @state().lookup_limit(key)
+
+  @groups.members(try @groups.root(key))
 }
 
 pub fn DisjointSets.key_count(self) -> Size {

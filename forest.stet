@@ -7,6 +7,9 @@ import ./node { Node }
 
 pub type Forest {
   nodes: List<Node>,
+  // Each tree's nodes also form a ring, so that they can be listed. This has the node that comes
+  // after each. It's kept out of `nodes`, so that a lookup has less memory to read.
+  next: List<u32>,
   pub readonly tree_count: Size,
   // The root of each node's tree.
   pub readonly roots: ProofOnly<List<u32>>,
@@ -32,7 +35,7 @@ pub data Link { child: u32, parent: u32 }
 pub fn Forest.new() -> Forest {
   claim result.roots.size == 0
 
-  Forest { nodes: [], tree_count: 0, roots: proof_only([]) }
+  Forest { nodes: [], next: [], tree_count: 0, roots: proof_only([]) }
 }
 
 pub fn Forest.root(self, node: u32) -> u32 {
@@ -63,6 +66,20 @@ pub fn Forest.tree_size(self, root: u32) -> Size {
   @nodes[root].size
 }
 
+// Returns the nodes of a tree, in ascending order.
+pub fn Forest.tree_nodes(self, root: u32) -> List<u32> {
+  proved require @is_root(root)
+
+  var found: List<u32> = [root], at = @next[root]
+  while at != root {
+    found.push(at)
+    at = @next[at]
+  }
+
+  found.sort()
+  found
+}
+
 // Adds a node in a tree of its own.
 pub fn Forest.push(edit self) {
   proved require @roots.size + 1 < 1 << 32
@@ -71,6 +88,7 @@ pub fn Forest.push(edit self) {
 
   node = u32(@nodes.size)
   @nodes.push(Node.alone(node))
+  @next.push(node)
   @tree_count += 1
   @roots = proof_only(@roots + [node])
 }
@@ -81,6 +99,7 @@ pub fn Forest.pop(edit self, earlier: ProofOnly<Forest>) {
   claim identical(self, earlier)
 
   @nodes.pop()
+  @next.pop()
   @tree_count -= 1
   @roots = proof_only(earlier.roots)
 }
@@ -104,6 +123,7 @@ pub fn Forest.link(edit self, first: u32, second: u32) -> Link {
   proof link_takes_a_root(@roots, link, @roots.size)
   @nodes[link.child].set_parent(link.parent)
   @nodes[link.parent].size += @nodes[link.child].size
+  @next.swap(link.child, link.parent)  // This makes one ring of the two.
   @tree_count -= 1
   @roots = proof_only(relinked(@roots, link))
   link
@@ -116,6 +136,7 @@ pub fn Forest.cut(edit self, link: Link, earlier: ProofOnly<Forest>) {
 
   @nodes[link.child].set_parent(link.child)
   @nodes[link.parent].size -= @nodes[link.child].size
+  @next.swap(link.child, link.parent)
   @tree_count += 1
   @roots = proof_only(earlier.roots)
 }

@@ -60,4 +60,5 @@ test "undoing links and a push, newest first, gives the earlier forest" {
   forest.cut(older, proof_only(pushed))
   forest.pop(proof_only(before))
   expect forest.nodes == before.nodes and forest.tree_count == before.tree_count
+  expect forest.next == before.next
 }

@@ -50,6 +50,13 @@ pub fn Groups.group_count(self) -> Size {
   @forest.tree_count
 }
 
+// Returns the group's keys, in the order they were added.
+pub fn Groups.members(self, root: u32) -> List<K> {
+  proved require @forest.is_root(root)
+
+  @forest.tree_nodes(root).map(node => copy @keys.key_at(node))
+}
+
 // Returns false, and changes nothing, if the key is already here.
 pub fn Groups.add(edit self, take key: K, take value: V) -> Bool {
   claim result == not (old @keys).has(key)

@@ -107,12 +107,74 @@ test "an attempt is undone by an update of an unknown key" {
 
 unique type Ticket { number: Int }
 
+fn punch(ticket: Ticket) -> Ticket { Ticket { number: ticket.number + 1 } }
+
 test "a value that can't be copied can be updated and restored" {
   var sets = DisjointSets<Text, Ticket>.new()
   sets.add("a", Ticket { number: 1 })
   p = sets.checkpoint()
-  sets.update("a", ticket => Ticket { number: ticket.number + 1 })
+  sets.update("a", punch)
   expect sets.value("a")?.number == 2
   sets.roll_back(p)
   expect sets.value("a")?.number == 1
+}
+
+// Leaves a, d and e in one group, and b and c in another.
+fn two_groups(is_reversed: Bool) -> Sets {
+  var sets = five_keys()
+  unions = [("e", "d"), ("e", "a"), ("c", "b")]
+  if is_reversed {
+    for (first, second) in reverse unions { sets.union(second, first, plus) }
+  } else {
+    for (first, second) in unions { sets.union(first, second, plus) }
+  }
+
+  sets
+}
+
+test "members come in the order they were added, whatever the order of unions" {
+  sets = two_groups(each(false, true))
+  expect sets.members("d") == ["a", "d", "e"] and sets.members("c") == ["b", "c"]
+  expect sets.members("z") is none
+}
+
+test "a key that's rolled back and added again counts from its new add" {
+  var sets = five_keys()
+  sets.union("a", "b", plus)
+  p = sets.checkpoint()
+  for key in ["x", "y"] { sets.add(key, 0) }
+  for key in ["y", "x"] { sets.union(key, "a", plus) }
+  earlier = sets.members("a")
+
+  sets.roll_back(p)
+  expect sets.members("a") == ["a", "b"] and earlier == ["a", "b", "x", "y"]
+
+  for key in ["y", "x"] { sets.add(key, 0) }
+  for key in ["x", "y"] { sets.union(key, "a", plus) }
+  expect sets.members("a") == ["a", "b", "y", "x"]
+}
+
+// Its keys are borrowed, and its values can't be copied.
+fn tickets(words: Str) -> DisjointSets<Str, Ticket> {
+  var sets = DisjointSets<Str, Ticket>.new()
+  for word in words.words() { sets.add(word, Ticket { number: 1 }) }
+  sets
+}
+
+fn combine(first: Ticket, second: Ticket) -> Ticket {
+  Ticket { number: first.number + second.number }
+}
+
+test "the sets can change while I go through a group's members" {
+  source: Text = "x y z"
+  var sets = tickets(source)
+  p = sets.checkpoint()
+  sets.union("x", "y", combine)
+  for key in sets.members("x") else panic("it was added") {
+    sets.roll_back(p)
+    sets.update(key, punch)
+    sets.union(key, "z", combine)
+  }
+
+  expect sets.members("z") == ["y", "z"] and sets.value("z")?.number == 3
 }

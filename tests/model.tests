@@ -13,6 +13,7 @@ with Random = FakeRandom.new()
 data Union { first: Int, second: Int }
 
 data World {
+  // Its keys are in the order they were added.
   values: Map<Int, Text> = Map(),
   unions: List<Union> = [],
   // Each key's representative, as the package gave it when the key's group last changed.
@@ -253,6 +254,8 @@ fn Trial.expect_agreement(self) {
     expect @sets.value(key) == @world.values.get(key)
     expect @sets.group_size(key) == if is_known { some(group.size) } else { none }
     for other in 0..@key_limit { expect @sets.are_together(key, other) == group.has(other) }
+    members = @world.values.keys().filter(other => group.has(other))
+    expect @sets.members(key) == if is_known { some(members) } else { none }
 
     expect @sets.representative(key) == @world.representatives.get(key)
     if @sets.representative(key) is some(representative) {
