@@ -34,6 +34,7 @@ demo/main.stet has a longer example, with a type checker that picks an overload.
 | `value(key)`, `group_size(key)` | Return the group's value or its number of keys, or none for an unknown key. |
 | `representative(key)` | Returns the key that stands for the group, or none. It stays the same until that group is joined to another, or a rollback changes it. |
 | `members(key)` | Returns the group's keys in the order they were added, or none for an unknown key. |
+| `groups()` | Returns each group's representative, in the order that the groups' earliest keys were added. |
 | `key_count()`, `group_count()` | Count the keys and the groups. |
 | `checkpoint()` | Opens a checkpoint, inside any that are open. |
 | `roll_back(checkpoint)` | Restores the keys, groups and values. The checkpoint stays open, and those inside it become stale. |

@@ -40,6 +40,7 @@ pub type DisjointSets<K: Key + Copy, V: Owned> {
     value,
     representative,
     members,
+    groups,
     attempt,
   ] { Node.parent never called }
 
@@ -279,6 +280,9 @@ pub fn DisjointSets.members(self, key: K) -> List<K>? {
 
   @groups.members(try @groups.root(key))
 }
+
+// Returns each group's representative, in the order that the groups' earliest keys were added.
+pub fn DisjointSets.groups(self) -> List<K> { @groups.representatives() }
 
 pub fn DisjointSets.key_count(self) -> Size {
   claim result == @state().keys.size

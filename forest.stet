@@ -80,6 +80,20 @@ pub fn Forest.tree_nodes(self, root: u32) -> List<u32> {
   found
 }
 
+// Returns each tree's root, in the order of the trees' first nodes.
+pub fn Forest.all_roots(self) -> List<u32> {
+  var found = List<u32>(), is_found = List.filled(@nodes.size, false)
+  for node in 0..@nodes.size {
+    root = @root(u32(node))
+    if not is_found[root] {
+      is_found[root] = true
+      found.push(root)
+    }
+  }
+
+  found
+}
+
 // Adds a node in a tree of its own.
 pub fn Forest.push(edit self) {
   proved require @roots.size + 1 < 1 << 32

@@ -54,8 +54,13 @@ pub fn Groups.group_count(self) -> Size {
 pub fn Groups.members(self, root: u32) -> List<K> {
   proved require @forest.is_root(root)
 
-  @forest.tree_nodes(root).map(node => copy @keys.key_at(node))
+  @keys_of(@forest.tree_nodes(root))
 }
+
+// Returns each group's representative, in the order of the groups' earliest keys.
+pub fn Groups.representatives(self) -> List<K> { @keys_of(@forest.all_roots()) }
+
+fn Groups.keys_of(self, nodes: [u32]) -> List<K> { nodes.map(node => copy @keys.key_at(node)) }
 
 // Returns false, and changes nothing, if the key is already here.
 pub fn Groups.add(edit self, take key: K, take value: V) -> Bool {

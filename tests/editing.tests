@@ -178,3 +178,21 @@ test "the sets can change while I go through a group's members" {
 
   expect sets.members("z") == ["y", "z"] and sets.value("z")?.number == 3
 }
+
+test "groups come in the order of their earliest keys, whatever the order of unions" {
+  sets = two_groups(each(false, true))
+  expect sets.groups() == representatives(sets, ["a", "b"])
+}
+
+expect Sets.new().groups().is_empty()
+
+test "the sets can change while I go through the groups" {
+  source: Text = "x y z"
+  var sets = tickets(source)
+  for key in sets.groups() {
+    sets.update(key, punch)
+    sets.union("z", key, combine)
+  }
+
+  expect sets.groups().size == 1 and sets.value("x")?.number == 6
+}

@@ -33,6 +33,13 @@ fn World.group(self, key: Int) -> Set<Int> {
   reached
 }
 
+// The representatives of these keys' groups, each where its group first comes up.
+fn World.groups_of(self, keys: [Int]) -> List<Int> {
+  var found = List<Int>()
+  for key in keys { found.push_unique(@representatives[key]) }
+  found
+}
+
 // It's neither associative nor commutative, so a value shows exactly which merges made it.
 fn paired(first: Text, second: Text) -> Text { "({first} {second})" }
 
@@ -267,6 +274,7 @@ fn Trial.expect_agreement(self) {
 
   expect @sets.key_count() == @world.values.size
   expect @sets.group_count() == representatives.size
+  expect @sets.groups() == @world.groups_of(@world.values.keys())
   for at, checkpoint in @checkpoints {
     if checkpoint is some(named) { expect @sets.is_open(named) == (@saved[at] is not none) }
   }
