@@ -37,11 +37,14 @@ demo/main.stet has a longer example, with a type checker that picks an overload.
 | `groups()` | Returns each group's representative, in the order that the groups' earliest keys were added. |
 | `key_count()`, `group_count()` | Count the keys and the groups. |
 | `checkpoint()` | Opens a checkpoint, inside any that are open. |
+| `changed_since(checkpoint)` | Returns the present representative of each group that has changed, in the order of their earliest changes. A change is an add, a union that joined two groups or an update, even to the same value, that hasn't been undone. |
 | `roll_back(checkpoint)` | Restores the keys, groups and values. The checkpoint stays open, and those inside it become stale. |
 | `release(checkpoint)` | Keeps the changes. The checkpoint and those inside it become stale. An outer one can still undo the changes. |
 | `release_all()` | Keeps the changes, and makes every open checkpoint of these sets stale, even one that you have no name for. It drops the values that were kept for rolling back. |
-| `is_open(checkpoint)` | Is false once it's stale. `roll_back` and `release` then fail with `StaleCheckpoint`. |
+| `is_open(checkpoint)` | Is false once it's stale. `changed_since`, `roll_back` and `release` then fail with `StaleCheckpoint`. |
 | `attempt((edit trial) => …)` | Runs the closure inside a checkpoint of its own, and rolls back if the closure fails. Fails with `LostCheckpoint` if that checkpoint isn't open at the end, and then the sets stay as the closure left them. Any other failure means that it was undone. |
+
+The lists from `members`, `groups` and `changed_since` are yours to keep, so you can go through one while you update, join or roll back.
 
 A checkpoint belongs to the sets that opened it, and to copies of them that are made while it's open. Other sets refuse it as stale. They tell by a random stamp, so the chance of a mistake is about 1 in 2^63. Only `checkpoint` and `attempt` use Random.
 

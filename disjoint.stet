@@ -41,6 +41,7 @@ pub type DisjointSets<K: Key + Copy, V: Owned> {
     representative,
     members,
     groups,
+    changed_since,
     attempt,
   ] { Node.parent never called }
 
@@ -122,7 +123,7 @@ pub fn DisjointSets.add(edit self, take key: K, take value: V) fails DuplicateKe
 
   if not @groups.add(key, value) { fail DuplicateKey {} }
   if not @marks.is_empty() {
-    @log.push(:added)
+    @log.push(:added(u32(@groups.keys.size - 1)))
     @past = proof_only(@past + [was])
   }
 }
@@ -321,6 +322,17 @@ pub fn DisjointSets.is_open(self, checkpoint: Checkpoint<K, V>) -> Bool {
   @marks.get(checkpoint.depth) is some(mark)
     and mark.id == checkpoint.id
     and mark.stamp == checkpoint.stamp
+}
+
+// Returns the present representative of each group that an add, a union or an update has changed
+// since the checkpoint, in the order of their earliest changes. Those that were undone don't count.
+pub fn DisjointSets.changed_since(self, checkpoint: Checkpoint<K, V>) -> List<K>
+    fails StaleCheckpoint {
+  claim fails == not @is_open(checkpoint)
+
+  if not @is_open(checkpoint) { fail StaleCheckpoint {} }
+
+  @groups.changed_by(@log[@marks[checkpoint.depth].log_size..])
 }
 
 // Restores the keys, groups and values to what they were at the checkpoint. It stays open, so that

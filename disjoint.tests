@@ -178,6 +178,7 @@ fn expect_refused(edit sets: DisjointSets<Text, Text>, checkpoint: Checkpoint<Te
   expect not sets.is_open(checkpoint)
   expect sets.roll_back(checkpoint) fails StaleCheckpoint {}
   expect sets.release(checkpoint) fails StaleCheckpoint {}
+  expect sets.changed_since(checkpoint) fails StaleCheckpoint {}
   expect everything(sets) == before
 }
 

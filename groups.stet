@@ -13,9 +13,17 @@ pub type Groups<K: Key + Copy, V: Owned> {
   claim @forest.roots.size == @keys.size and @values.size == @keys.size
   claim every node, value in @values { (value is not none) == @forest.is_root(node) }
 
-// What it takes to undo a change. A join keeps the two values that it replaced, so that no merge
-// has to be inverted. An update keeps its group's root and the one value.
-pub type Change<V: Owned> = added | joined(Link, V, V) | updated(u32, V)
+// Where a change was made, and what it takes to undo it. It keeps the values that it replaced, so
+// that no merge or update has to be inverted.
+pub type Change<V: Owned> = added(u32) | joined(Link, V, V) | updated(u32, V)
+
+// A node of the group that was changed.
+pub fn Change.node(self) -> u32 {
+  match self {
+    :added(node) | :updated(node, _) => node
+    :joined(link, _, _) => link.parent
+  }
+}
 
 pub fn Groups.new() -> Groups<K, V> { Groups { keys: Set(), forest: Forest.new(), values: [] } }
 
@@ -60,13 +68,23 @@ pub fn Groups.members(self, root: u32) -> List<K> {
 // Returns each group's representative, in the order of the groups' earliest keys.
 pub fn Groups.representatives(self) -> List<K> { @keys_of(@forest.all_roots()) }
 
+// Returns the representatives of the groups that these changes are in now, in the order of each
+// group's first change.
+pub fn Groups.changed_by(self, changes: [Change<V>]) -> List<K> {
+  proved require every change in changes { change.node() < @keys.size }
+
+  var roots = Set<u32>()
+  for change in changes { roots.add(@forest.root(change.node())) }
+  @keys_of(roots.into_list())
+}
+
 fn Groups.keys_of(self, nodes: [u32]) -> List<K> { nodes.map(node => copy @keys.key_at(node)) }
 
 // Returns false, and changes nothing, if the key is already here.
 pub fn Groups.add(edit self, take key: K, take value: V) -> Bool {
   claim result == not (old @keys).has(key)
   claim if result {
-    @state().follows((old self).state(), :added)
+    @state().follows((old self).state(), :added(u32(old @keys.size)))
   } else {
     identical(@state(), (old self).state())
   }
@@ -119,7 +137,7 @@ pub fn Groups.undo(edit self, take change: Change<V>, earlier: ProofOnly<State<K
   claim identical(@state(), earlier)
 
   match take change {
-    :added => {
+    :added(_) => {
       // It's the last key, so removing it moves no other.
       newest = copy @keys.key_at(@keys.size - 1)
       @keys.swap_remove(newest)
@@ -177,7 +195,8 @@ pub spec fn State.follows(self, earlier: State<K, V>, change: Change<V>) -> Bool
       (value is not none) == earlier.forest.is_root(node)
     })
     and match change {
-      :added => @forest.follows_push(earlier.forest)
+      :added(node) => @forest.follows_push(earlier.forest)
+        and node == size
         and @keys.size == size + 1
         and identical(@keys[..size], earlier.keys)
         and @values.size == size + 1

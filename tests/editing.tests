@@ -1,5 +1,5 @@
 // What a program that imports the package sees when it updates groups and lists them.
-import disjoint { DisjointSets, MissingKey }
+import disjoint { DisjointSets, DuplicateKey, MissingKey, StaleCheckpoint }
 
 type Sets = DisjointSets<Text, Int>
 
@@ -195,4 +195,69 @@ test "the sets can change while I go through the groups" {
   }
 
   expect sets.groups().size == 1 and sets.value("x")?.number == 6
+}
+
+test "changed groups come in the order of their earliest real changes" {
+  var sets = five_keys()
+  sets.union("a", "b", plus)
+  p = sets.checkpoint()
+  expect sets.changed_since(p).is_empty()
+
+  expect not sets.union("a", "b", plus)
+  expect sets.add("c", 0) fails DuplicateKey {}
+  expect sets.union("c", "d", (value, _) => refuse(value)) fails Mismatch { value: 4 }
+  expect sets.update("c", refuse) fails Mismatch { value: 4 }
+  expect sets.changed_since(p).is_empty()
+
+  sets.update("d", value => value)
+  sets.add("x", 0)
+  sets.update("b", _ => 5)
+  sets.union("c", "d", plus)
+  expect sets.changed_since(p) == representatives(sets, ["d", "x", "a"])
+
+  sets.union("b", "c", plus)
+  expect sets.changed_since(p) == representatives(sets, ["a", "x"])
+}
+
+test "changes that were kept count, and those that were undone don't" {
+  var sets = five_keys()
+  p = sets.checkpoint()
+  expect sets.attempt((edit trial) => {
+    trial.update("a", _ => 100)
+    refuse(0)
+  }) fails Mismatch { value: 0 }
+
+  sets.attempt((edit trial) => trial.union("d", "e", plus))
+  q = sets.checkpoint()
+  sets.update("a", _ => 100)
+  expect sets.changed_since(p) == representatives(sets, ["d", "a"])
+  expect sets.changed_since(q) == ["a"]
+
+  sets.roll_back(q)
+  expect sets.changed_since(p) == representatives(sets, ["d"]) and sets.changed_since(q).is_empty()
+
+  sets.update("b", _ => 100)
+  sets.release(q)
+  expect sets.changed_since(p) == representatives(sets, ["d", "b"])
+  expect sets.changed_since(q) fails StaleCheckpoint {}
+
+  duplicate = copy sets
+  sets.release_all()
+  expect sets.changed_since(p) fails StaleCheckpoint {}
+  expect duplicate.changed_since(p) == representatives(duplicate, ["d", "b"])
+}
+
+test "the sets can be rolled back while I go through what changed" {
+  source: Text = "x y z"
+  var sets = tickets(source)
+  p = sets.checkpoint()
+  sets.update("z", punch)
+  sets.update("x", punch)
+  for key in sets.changed_since(p) {
+    sets.roll_back(p)
+    sets.update(key, punch)
+    sets.union(key, "y", combine)
+  }
+
+  expect sets.members("y") == ["x", "y"] and sets.value("z")?.number == 1
 }

@@ -18,6 +18,8 @@ data World {
   unions: List<Union> = [],
   // Each key's representative, as the package gave it when the key's group last changed.
   representatives: Map<Int, Int> = Map(),
+  // A key for each change that stands, oldest first.
+  changes: List<Int> = [],
 }
 
 // The keys that a chain of unions leads to from this one.
@@ -92,6 +94,7 @@ fn Trial.add(edit self, key: Int) {
     @sets.add(key, value)
     @world.values[key] = value
     @world.representatives[key] = key
+    @world.changes.push(key)
   }
 }
 
@@ -124,6 +127,7 @@ fn Trial.union(edit self, first: Int, second: Int, is_refused: Bool) {
     expect @merge_count == 1
     merged = paired(@world.values[first], @world.values[second])
     @world.unions.push(Union { first, second })
+    @world.changes.push(first)
     representative = copy @sets.representative(first) else panic("the key was added")
     for key in @world.group(first) {
       @world.values[key] = merged
@@ -149,6 +153,7 @@ fn Trial.update(edit self, key: Int, is_refused: Bool) {
     expect @try_update(key, is_refused) fails Refused {}
   } else {
     @try_update(key, is_refused)
+    @world.changes.push(key)
     for member in @world.group(key) { @world.values[member] = "[{@world.values[member]}]" }
   }
 
@@ -276,7 +281,13 @@ fn Trial.expect_agreement(self) {
   expect @sets.group_count() == representatives.size
   expect @sets.groups() == @world.groups_of(@world.values.keys())
   for at, checkpoint in @checkpoints {
-    if checkpoint is some(named) { expect @sets.is_open(named) == (@saved[at] is not none) }
+    named = checkpoint else continue
+    expect @sets.is_open(named) == (@saved[at] is not none)
+    if @saved[at] is some(then) {
+      expect @sets.changed_since(named) == @world.groups_of(@world.changes[then.changes.size..])
+    } else {
+      expect @sets.changed_since(named) fails StaleCheckpoint {}
+    }
   }
 }
 
