@@ -125,4 +125,60 @@ fn main() {
 
     sets.group_count() == 1 and not sets.is_open(start)
   })
+
+  edit_and_list(count)
+}
+
+// Neither the other keys nor the sizes of the groups should slow an edit, or the list of what it
+// changed.
+fn edit_and_list(count: Int) {
+  (half, edit_count) = (count / 2, 100_000)
+  var sets = DisjointSets<Int, Int>.new(), rng = random.new(2)
+  for key in 0..count {
+    sets.add(key, 1)
+    sets.union(key, key - key % 4, plus)
+  }
+
+  timed("a join of two small groups, with an update and its lists", edit_count, () => {
+    var right = 0
+    for _ in 0..edit_count {
+      key = rng.below(half)
+      start = sets.checkpoint()
+      sets.union(key, half + rng.below(half), plus)
+      sets.update(key, value => value + 1)
+      right += Int(sets.changed_since(start) is [changed] and sets.members(changed)?.size == 8)
+      sets.roll_back(start)
+      sets.release(start)
+    }
+
+    right == edit_count
+  })
+
+  // Joining in a random order scatters the keys that `members` has to sort.
+  var keys = List.filled_by(count, key => key)
+  rng.shuffle(edit keys)
+  before_halves = sets.checkpoint()
+  for key in keys { sets.union(key, key / half * half, plus) }
+  timed("a change in one long changed_since", count / 4, () => {
+    sets.changed_since(before_halves).size == 2
+  })
+
+  sets.release(before_halves)
+  timed("a join of two huge groups, with its changed_since", edit_count, () => {
+    var right = 0
+    for _ in 0..edit_count {
+      start = sets.checkpoint()
+      sets.union(rng.below(half), half + rng.below(half), plus)
+      right += Int(sets.changed_since(start).size == 1)
+      sets.roll_back(start)
+      sets.release(start)
+    }
+
+    right == edit_count
+  })
+
+  timed("a key in groups", count, () => sets.groups().size == 2 and sets.value(0) == half)
+  timed("a key in a huge group's members", half, () => {
+    sets.members(0) == List.filled_by(half, key => key)
+  })
 }
