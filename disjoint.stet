@@ -277,6 +277,8 @@ pub fn DisjointSets.representative(self, key: K) -> read K? {
 
 // Returns the keys of this key's group, in the order they were added.
 pub fn DisjointSets.members(self, key: K) -> List<K>? {
+  claim (result is not none) == @state().has(key)
+  claim if result is some(found) { identical(found, @state().members(key)) }
   claim Node.parent.calls.size <= @state().lookup_limit(key)
 
   @groups.members(try @groups.root(key))
@@ -332,7 +334,9 @@ pub fn DisjointSets.changed_since(self, checkpoint: Checkpoint<K, V>) -> List<K>
 
   if not @is_open(checkpoint) { fail StaleCheckpoint {} }
 
-  @groups.changed_by(@log[@marks[checkpoint.depth].log_size..])
+  log_size = @marks[checkpoint.depth].log_size
+  proof history_keeps_keys(@past, @log, @state(), log_size)
+  @groups.changed_by(@log[log_size..])
 }
 
 // Restores the keys, groups and values to what they were at the checkpoint. It stays open, so that
@@ -538,4 +542,20 @@ spec fn is_history<K: Key + Copy, V: Owned>(
 ) -> Bool {
   past.size == log.size
     and every at, change in log { state_at(past, now, at + 1).follows(past[at], change) }
+}
+
+// No change removes or moves a key, so each change's node is still there.
+proof fn history_keeps_keys<K: Key + Copy, V: Owned>(
+  past: [State<K, V>],
+  log: [Change<V>],
+  now: State<K, V>,
+  start: Int,
+) {
+  require is_history(past, log, now), 0 <= start <= log.size
+  decreases log.size - start
+  claim state_at(past, now, start).keys.size <= now.keys.size
+  claim every node, key in state_at(past, now, start).keys { identical(now.keys[node], key) }
+  claim every at in start..log.size { log[at].node() < now.keys.size }
+
+  if start < log.size { history_keeps_keys(past, log, now, start + 1) }
 }

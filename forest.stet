@@ -13,6 +13,8 @@ pub type Forest {
   pub readonly tree_count: Size,
   // The root of each node's tree.
   pub readonly roots: ProofOnly<List<u32>>,
+  // How many steps around its ring it takes to get from each node to its root.
+  distances: ProofOnly<List<Int>>,
 }
   claim @roots.size == @nodes.size and @nodes.size < 1 << 32
   claim every i, node in @nodes {
@@ -28,6 +30,7 @@ pub type Forest {
     if node.parent() == i { node.size == @roots.count_of(u32(i)) }
   }
   claim @tree_count == count_roots(@roots)
+  claim @next.size == @nodes.size and are_rings(@next, @roots, @distances)
 
 // Says which of two roots a link put below the other.
 pub data Link { child: u32, parent: u32 }
@@ -35,7 +38,7 @@ pub data Link { child: u32, parent: u32 }
 pub fn Forest.new() -> Forest {
   claim result.roots.size == 0
 
-  Forest { nodes: [], next: [], tree_count: 0, roots: proof_only([]) }
+  Forest { nodes: [], next: [], tree_count: 0, roots: proof_only([]), distances: proof_only([]) }
 }
 
 pub fn Forest.root(self, node: u32) -> u32 {
@@ -69,9 +72,26 @@ pub fn Forest.tree_size(self, root: u32) -> Size {
 // Returns the nodes of a tree, in ascending order.
 pub fn Forest.tree_nodes(self, root: u32) -> List<u32> {
   proved require @is_root(root)
+  claim lists_tree(result, @roots, root)
+  claim terminates
 
   var found: List<u32> = [root], at = @next[root]
   while at != root {
+    invariant at < @roots.size and @roots[at] == root and found.all_distinct(node => node)
+    invariant every node in found {
+      node < @roots.size
+        and @roots[node] == root
+        and (node == root or @distances[node] > @distances[at])
+    }
+
+    invariant every node, its_root in @roots {
+      if its_root == root and (node == root or @distances[node] > @distances[at]) {
+        found.has(u32(node))
+      }
+    }
+
+    decreases @distances[at]
+
     found.push(at)
     at = @next[at]
   }
@@ -101,10 +121,12 @@ pub fn Forest.push(edit self) {
   claim @follows_push(old self)
 
   node = u32(@nodes.size)
+  proof push_keeps_rings(@next, @roots, @distances, node)
   @nodes.push(Node.alone(node))
   @next.push(node)
   @tree_count += 1
   @roots = proof_only(@roots + [node])
+  @distances = proof_only(@distances + [0])
 }
 
 // Undoes the latest change, which was a push.
@@ -116,6 +138,7 @@ pub fn Forest.pop(edit self, earlier: ProofOnly<Forest>) {
   @next.pop()
   @tree_count -= 1
   @roots = proof_only(earlier.roots)
+  @distances = proof_only(earlier.distances)
 }
 
 // Joins the trees of two different roots. The smaller goes below, so a node only gets deeper when
@@ -135,10 +158,12 @@ pub fn Forest.link(edit self, first: u32, second: u32) -> Link {
 
   proof link_moves_counts(@roots, link)
   proof link_takes_a_root(@roots, link, @roots.size)
+  proof link_keeps_rings(@next, @roots, @distances, link)
   @nodes[link.child].set_parent(link.parent)
   @nodes[link.parent].size += @nodes[link.child].size
   @next.swap(link.child, link.parent)  // This makes one ring of the two.
   @tree_count -= 1
+  @distances = proof_only(linked_distances(@distances, @roots, link))
   @roots = proof_only(relinked(@roots, link))
   link
 }
@@ -153,6 +178,7 @@ pub fn Forest.cut(edit self, link: Link, earlier: ProofOnly<Forest>) {
   @next.swap(link.child, link.parent)
   @tree_count += 1
   @roots = proof_only(earlier.roots)
+  @distances = proof_only(earlier.distances)
 }
 
 pub spec fn Forest.is_root(self, node: Int) -> Bool {
@@ -168,6 +194,47 @@ pub spec fn relinked(roots: [u32], link: Link) -> [u32] {
   roots.map(root => if root == link.child { link.parent } else { root })
 }
 
+// Whether each tree is one ring. From the root, it goes to the farthest node, and then comes back a
+// step at a time.
+spec fn are_rings(next: [u32], roots: [u32], distances: [Int]) -> Bool {
+  opaque
+  next.size == roots.size
+    and distances.size == roots.size
+    and (every node, root in roots {
+      0 <= distances[node] < roots.count_of(root) and (distances[node] == 0) == (node == root)
+    })
+    and (every node, after in next {
+      after < roots.size
+        and roots[after] == roots[node]
+        and distances[after] + 1
+          == if node == roots[node] { roots.count_of(roots[node]) } else { distances[node] }
+    })
+    and every a in 0..roots.size {
+      every b in 0..a { roots[a] != roots[b] or distances[a] != distances[b] }
+    }
+}
+
+spec fn linked_rings(next: [u32], link: Link) -> [u32] {
+  next.with_item_at(link.child, next[link.parent]).with_item_at(link.parent, next[link.child])
+}
+
+// After a link, the child's nodes have to pass all of the parent's to reach the root.
+spec fn linked_distances(distances: [Int], roots: [u32], link: Link) -> [Int] {
+  range_list(0, roots.size).map(
+    node => distances[node]
+      + (if roots[node] == link.child { roots.count_of(link.parent) } else { 0 })
+  )
+}
+
+// Whether these are just the nodes of that root's tree, in ascending order.
+pub spec fn lists_tree(nodes: [u32], roots: [u32], root: u32) -> Bool {
+  nodes.strictly_sorted((a, b) => a < b)
+    and (every node in nodes { node < roots.size and roots[node] == root })
+    and every node, its_root in roots {
+      its_root != root or any listed in nodes { listed == node }
+    }
+}
+
 // The base 2 logarithm, rounded down.
 pub spec fn log2(n: Int) -> Int {
   claim result >= 0
@@ -178,6 +245,7 @@ pub spec fn log2(n: Int) -> Int {
 pub spec fn Forest.follows_push(self, earlier: Forest) -> Bool {
   @nodes.size == earlier.nodes.size + 1
     and @nodes[..earlier.nodes.size] == earlier.nodes
+    and @next[..earlier.nodes.size] == earlier.next
     and @tree_count == earlier.tree_count + 1
 }
 
@@ -187,6 +255,7 @@ pub spec fn Forest.follows_link(self, earlier: Forest, link: Link) -> Bool {
     and link.child != link.parent
     and @tree_count == earlier.tree_count - 1
     and @nodes.size == earlier.nodes.size
+    and @next == linked_rings(earlier.next, link)
     and every i, was in earlier.nodes {
       @nodes[i].parent() == (if i == link.child { link.parent } else { was.parent() })
         and @nodes[i].size
@@ -221,4 +290,22 @@ proof fn link_takes_a_root(roots: [u32], link: Link, end: Int) {
       - (if link.child < end { 1 } else { 0 })
 
   if end > 0 { link_takes_a_root(roots, link, end - 1) }
+}
+
+proof fn push_keeps_rings(next: [u32], roots: [u32], distances: [Int], node: u32) {
+  require are_rings(next, roots, distances), node == roots.size, every root in roots { root < node }
+  claim are_rings(next + [node], roots + [node], distances + [0])
+}
+
+proof fn link_keeps_rings(next: [u32], roots: [u32], distances: [Int], link: Link) {
+  require are_rings(next, roots, distances), link.child != link.parent
+  require link.child < roots.size and roots[link.child] == link.child
+  require link.parent < roots.size and roots[link.parent] == link.parent
+  claim are_rings(
+    linked_rings(next, link),
+    relinked(roots, link),
+    linked_distances(distances, roots, link),
+  )
+
+  link_moves_counts(roots, link)
 }

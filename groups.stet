@@ -1,6 +1,6 @@
 // The keys, their groups and each group's value, as they are at one moment.
 
-import ./forest { Forest, Link, log2, relinked }
+import ./forest { Forest, Link, lists_tree, log2, relinked }
 import ./node { Node }
 
 // A key's position in `keys` is its node in `forest` and its index in `values`. A group is known by
@@ -61,8 +61,12 @@ pub fn Groups.group_count(self) -> Size {
 // Returns the group's keys, in the order they were added.
 pub fn Groups.members(self, root: u32) -> List<K> {
   proved require @forest.is_root(root)
+  claim identical(result, @state().keys.filter(key => @state().root(key) == root))
 
-  @keys_of(@forest.tree_nodes(root))
+  nodes = @forest.tree_nodes(root)
+  prove every node, key in @state().keys { @state().root(key) == @forest.roots[node] }
+  proof tree_has_members(@state(), root, nodes, @keys.size)
+  @keys_of(nodes)
 }
 
 // Returns each group's representative, in the order of the groups' earliest keys.
@@ -78,7 +82,12 @@ pub fn Groups.changed_by(self, changes: [Change<V>]) -> List<K> {
   @keys_of(roots.into_list())
 }
 
-fn Groups.keys_of(self, nodes: [u32]) -> List<K> { nodes.map(node => copy @keys.key_at(node)) }
+fn Groups.keys_of(self, nodes: [u32]) -> List<K> {
+  proved require every node in nodes { node < @keys.size }
+  claim identical(result, @state().keys_of(nodes))
+
+  nodes.map(node => copy @keys.key_at(node))
+}
 
 // Returns false, and changes nothing, if the key is already here.
 pub fn Groups.add(edit self, take key: K, take value: V) -> Bool {
@@ -181,6 +190,10 @@ pub spec fn State.group_size(self, key: K) -> Int {
   @keys.count(other => @are_together(key, other))
 }
 
+pub spec fn State.members(self, key: K) -> [K] { @keys.filter(other => @are_together(key, other)) }
+
+pub spec fn State.keys_of(self, nodes: [u32]) -> [K] { nodes.map(node => @keys[node]) }
+
 // The most links that it may take to find the key's group, counting the root's link to itself.
 pub spec fn State.lookup_limit(self, key: K) -> Int {
   if @has(key) { log2(@group_size(key)) + 1 } else { 0 }
@@ -231,5 +244,27 @@ proof fn trees_are_groups<K: Key + Copy, V: Owned>(groups: Groups<K, V>, key: K)
 
   prove every node, other in groups.state().keys {
     groups.state().root(other) == groups.forest.roots[node]
+  }
+}
+
+// A tree's nodes below `end` give its group's keys among the first `end`.
+proof fn tree_has_members<K: Key + Copy, V: Owned>(
+  state: State<K, V>,
+  root: u32,
+  nodes: [u32],
+  end: Int,
+) {
+  require 0 <= end <= state.keys.size, state.keys.size == state.forest.roots.size
+  require every node, key in state.keys { state.root(key) == state.forest.roots[node] }
+  require lists_tree(nodes, state.forest.roots[..end], root)
+  claim identical(state.keys_of(nodes), state.keys[..end].filter(key => state.root(key) == root))
+
+  if end > 0 {
+    if state.forest.roots[end - 1] == root {
+      prove nodes.size > 0 and nodes[nodes.size - 1] == end - 1
+      tree_has_members(state, root, nodes[..nodes.size - 1], end - 1)
+    } else {
+      tree_has_members(state, root, nodes, end - 1)
+    }
   }
 }
