@@ -1,6 +1,6 @@
 // Laws about several calls, in terms of what a user can see. This file is only here for its proofs,
 // and the package's users can't import it.
-import ./disjoint { Checkpoint, DisjointSets, LostCheckpoint, StaleCheckpoint }
+import ./disjoint { Checkpoint, DisjointSets, LostCheckpoint, MissingKey, StaleCheckpoint }
 import ./groups { State }
 import ./order  // This has a release prove the law about the order of unions too.
 
@@ -10,6 +10,7 @@ pub type Point = Checkpoint<Text, Int>
 pub type Step =
   | add(Text, Int)
   | union(Text, Text)
+  | update(Text, Int)
   | checkpoint
   | roll_back(Point)
   | release(Point)
@@ -43,6 +44,7 @@ fn take_step(edit sets: Sets, step: Step) {
     match step {
       :add(key, value) => sets.add(key, value)
       :union(first, second) => _ = sets.union(first, second, difference)
+      :update(key, amount) => sets.update(key, value => difference(value, amount))
       :checkpoint => _ = sets.checkpoint()
       :roll_back(point) => sets.roll_back(point)
       :release(point) => sets.release(point)
@@ -73,6 +75,26 @@ pub fn union_once(edit sets: Sets, first: Text, second: Text) {
   claim if are_apart { succeeds == (difference returned _) }
 
   sets.union(first, second, difference)
+}
+
+// An update calls its change once, with the group's value, or never if the key is unknown. However
+// it ends, only that group's value can be different.
+pub fn update_once(edit sets: Sets, key: Text, amount: Int) {
+  spec was = old sets
+
+  claim difference.calls.size == Int(was.has(key))
+  claim before difference(value, _) { was.state().value(key) == value }
+  claim succeeds == (difference returned _)
+  claim (fails MissingKey(_)) == not was.has(key)
+  claim sets.key_count() == was.key_count() and sets.group_count() == was.group_count()
+  claim every a: Text {
+    (was.are_together(key, a) or sets.value(a) == was.value(a))
+      and sets.group_size(a) == was.group_size(a)
+      and sets.representative(a) == was.representative(a)
+      and every b: Text { sets.are_together(a, b) == was.are_together(a, b) }
+  }
+
+  sets.update(key, value => difference(value, amount))
 }
 
 // Whatever is done after a checkpoint, a rollback to it that isn't refused restores every answer.
@@ -245,7 +267,7 @@ spec fn is_stale(sets: Sets, point: Point) -> Bool {
 // A rollback may undo the union that made the group. `change_and_roll_back` says what it restores.
 spec fn leaves_alone(step: Step, state: State<Text, Int>, key: Text) -> Bool {
   match step {
-    :add(_, _) | :checkpoint | :release(_) | :release_all => true
+    :add(_, _) | :update(_, _) | :checkpoint | :release(_) | :release_all => true
     :union(first, second) =>
       not state.is_with_either(key, first, second) or state.are_together(first, second)
     :roll_back(_) => false
