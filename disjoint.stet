@@ -6,6 +6,7 @@
 // can't.
 pub module
 
+import ./forest { log2 }
 import ./groups { Change, Groups, State }
 import ./node { Node }
 
@@ -278,14 +279,22 @@ pub fn DisjointSets.representative(self, key: K) -> read K? {
 // Returns the keys of this key's group, in the order they were added.
 pub fn DisjointSets.members(self, key: K) -> List<K>? {
   claim (result is not none) == @state().has(key)
-  claim if result is some(found) { identical(found, @state().members(key)) }
+  claim if result is some(found) {
+    identical(found, @state().members(key)) and found.all_distinct(member => member)
+  }
+
   claim Node.parent.calls.size <= @state().lookup_limit(key)
 
   @groups.members(try @groups.root(key))
 }
 
 // Returns each group's representative, in the order that the groups' earliest keys were added.
-pub fn DisjointSets.groups(self) -> List<K> { @groups.representatives() }
+pub fn DisjointSets.groups(self) -> List<K> {
+  claim identical(result, @state().groups()) and result.all_distinct(key => key)
+  claim Node.parent.calls.size <= @key_count() * (log2(@key_count()) + 1)
+
+  @groups.representatives()
+}
 
 pub fn DisjointSets.key_count(self) -> Size {
   claim result == @state().keys.size

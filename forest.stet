@@ -102,8 +102,15 @@ pub fn Forest.tree_nodes(self, root: u32) -> List<u32> {
 
 // Returns each tree's root, in the order of the trees' first nodes.
 pub fn Forest.all_roots(self) -> List<u32> {
+  claim result == without_repeats(@roots)
+  claim Node.parent.calls.size <= @roots.size * (log2(@roots.size) + 1)
+
   var found = List<u32>(), is_found = List.filled(@nodes.size, false)
   for node in 0..@nodes.size {
+    invariant found == without_repeats(@roots[..node])
+    invariant every other, is_listed in is_found { is_listed == found.has(u32(other)) }
+    invariant Node.parent.calls.size <= node * (log2(@roots.size) + 1)
+
     root = @root(u32(node))
     if not is_found[root] {
       is_found[root] = true
@@ -233,6 +240,17 @@ pub spec fn lists_tree(nodes: [u32], roots: [u32], root: u32) -> Bool {
     and every node, its_root in roots {
       its_root != root or any listed in nodes { listed == node }
     }
+}
+
+// Keeps each node only where it first comes up.
+pub spec fn without_repeats(nodes: [u32]) -> [u32] {
+  claim every node in result { nodes.has(node) }
+  claim every node in nodes { result.has(node) }
+  claim result.all_distinct(node => node)
+
+  last = nodes.last() else return []
+  earlier = without_repeats(nodes[..nodes.size - 1])
+  if earlier.has(last) { earlier } else { earlier + [last] }
 }
 
 // The base 2 logarithm, rounded down.

@@ -1,6 +1,6 @@
 // The keys, their groups and each group's value, as they are at one moment.
 
-import ./forest { Forest, Link, lists_tree, log2, relinked }
+import ./forest { Forest, Link, lists_tree, log2, relinked, without_repeats }
 import ./node { Node }
 
 // A key's position in `keys` is its node in `forest` and its index in `values`. A group is known by
@@ -62,6 +62,7 @@ pub fn Groups.group_count(self) -> Size {
 pub fn Groups.members(self, root: u32) -> List<K> {
   proved require @forest.is_root(root)
   claim identical(result, @state().keys.filter(key => @state().root(key) == root))
+  claim result.all_distinct(key => key)
 
   nodes = @forest.tree_nodes(root)
   prove every node, key in @state().keys { @state().root(key) == @forest.roots[node] }
@@ -70,7 +71,11 @@ pub fn Groups.members(self, root: u32) -> List<K> {
 }
 
 // Returns each group's representative, in the order of the groups' earliest keys.
-pub fn Groups.representatives(self) -> List<K> { @keys_of(@forest.all_roots()) }
+pub fn Groups.representatives(self) -> List<K> {
+  claim identical(result, @state().groups()) and result.all_distinct(key => key)
+
+  @keys_of(@forest.all_roots())
+}
 
 // Returns the representatives of the groups that these changes are in now, in the order of each
 // group's first change.
@@ -85,6 +90,7 @@ pub fn Groups.changed_by(self, changes: [Change<V>]) -> List<K> {
 fn Groups.keys_of(self, nodes: [u32]) -> List<K> {
   proved require every node in nodes { node < @keys.size }
   claim identical(result, @state().keys_of(nodes))
+  claim if nodes.all_distinct(node => node) { result.all_distinct(key => key) }
 
   nodes.map(node => copy @keys.key_at(node))
 }
@@ -191,6 +197,9 @@ pub spec fn State.group_size(self, key: K) -> Int {
 }
 
 pub spec fn State.members(self, key: K) -> [K] { @keys.filter(other => @are_together(key, other)) }
+
+// Each key's representative in turn, without the repeats.
+pub spec fn State.groups(self) -> [K] { @keys_of(without_repeats(@forest.roots)) }
 
 pub spec fn State.keys_of(self, nodes: [u32]) -> [K] { nodes.map(node => @keys[node]) }
 

@@ -101,7 +101,9 @@ pub fn update_once(edit sets: Sets, key: Text, amount: Int) {
 pub fn change_and_roll_back(edit sets: Sets, jobs: [Job]) {
   claim if succeeds { identical(sets.state(), (old sets).state()) }
   claim if succeeds {
-    sets.key_count() == (old sets).key_count() and sets.group_count() == (old sets).group_count()
+    sets.key_count() == (old sets).key_count()
+      and sets.group_count() == (old sets).group_count()
+      and sets.groups() == (old sets).groups()
   }
 
   claim if succeeds {
@@ -110,6 +112,7 @@ pub fn change_and_roll_back(edit sets: Sets, jobs: [Job]) {
         and sets.value(key) == (old sets).value(key)
         and sets.group_size(key) == (old sets).group_size(key)
         and sets.representative(key) == (old sets).representative(key)
+        and sets.members(key) == (old sets).members(key)
         and every other: Text {
           sets.are_together(key, other) == (old sets).are_together(key, other)
         }
@@ -257,6 +260,25 @@ pub proof fn a_group_agrees(sets: Sets, a: Text, b: Text) {
   claim if sets.are_together(a, b) { sets.value(a) == sets.value(b) }
   claim if sets.has(a) {
     sets.are_together(a, b) == (sets.representative(a) == sets.representative(b))
+  }
+}
+
+// `members` gives exactly the keys that are together with mine, each once.
+pub proof fn members_are_together(sets: Sets, key: Text, other: Text) {
+  claim if sets.members(key) is some(members) {
+    members.has(other) == sets.are_together(key, other) and members.all_distinct(member => member)
+  }
+}
+
+// Each key is among the members of just one of the `groups`, which are all representatives.
+pub proof fn groups_have_each_key_once(sets: Sets, key: Text) {
+  spec groups = sets.groups()
+
+  claim groups.all_distinct(group => group)
+  claim if sets.representative(key) is some(own) { groups.has(own) }
+  claim every group in groups {
+    sets.representative(group) == group
+      and sets.state().members(group).has(key) == (sets.representative(key) == group)
   }
 }
 
