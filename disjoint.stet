@@ -339,12 +339,37 @@ pub fn DisjointSets.is_open(self, checkpoint: Checkpoint<K, V>) -> Bool {
 // since the checkpoint, in the order of their earliest changes. Those that were undone don't count.
 pub fn DisjointSets.changed_since(self, checkpoint: Checkpoint<K, V>) -> List<K>
     fails StaleCheckpoint {
+  spec now = @state()
+  spec nodes = @changed_nodes(checkpoint)
+
   claim fails == not @is_open(checkpoint)
+  claim if succeeds {
+    identical(result, now.groups_of(nodes)) and result.all_distinct(key => key)
+  }
+
+  // A group that's left out has just the keys and the value that it had at the checkpoint.
+  claim if succeeds and @saved(checkpoint) is some(then) {
+    every key: K {
+      if now.representative(key) is some(group) and not result.has(group) {
+        identical(now.value(key), then.value(key)) and every other: K {
+          now.are_together(key, other) == then.are_together(key, other)
+        }
+      }
+    }
+  }
+
+  claim Node.parent.calls.size <= nodes.size * (log2(@key_count()) + 1)
 
   if not @is_open(checkpoint) { fail StaleCheckpoint {} }
 
   log_size = @marks[checkpoint.depth].log_size
   proof history_keeps_keys(@past, @log, @state(), log_size)
+  prove every root in now.forest.roots {
+    if not now.roots_of(nodes).has(root) { now.keeps_group(state_at(@past, now, log_size), root) }
+  } by {
+    history_keeps_group(@past, @log, now, log_size, root)
+  }
+
   @groups.changed_by(@log[log_size..])
 }
 
@@ -534,6 +559,12 @@ internal spec fn DisjointSets.saved(self, checkpoint: Checkpoint<K, V>) -> State
   }
 }
 
+// A node for each change since the checkpoint that hasn't been undone, oldest first.
+internal spec fn DisjointSets.changed_nodes(self, checkpoint: Checkpoint<K, V>) -> [u32] {
+  if not @is_open(checkpoint) { return [] }
+  @log[@marks[checkpoint.depth].log_size..].map(change => change.node())
+}
+
 // The groups as they were when the log had this size.
 spec fn state_at<K: Key + Copy, V: Owned>(
   past: [State<K, V>],
@@ -567,4 +598,25 @@ proof fn history_keeps_keys<K: Key + Copy, V: Owned>(
   claim every at in start..log.size { log[at].node() < now.keys.size }
 
   if start < log.size { history_keeps_keys(past, log, now, start + 1) }
+}
+
+// A group that has none of the later changes' nodes is as it was before them.
+proof fn history_keeps_group<K: Key + Copy, V: Owned>(
+  past: [State<K, V>],
+  log: [Change<V>],
+  now: State<K, V>,
+  start: Int,
+  root: u32,
+) {
+  require is_history(past, log, now), 0 <= start <= log.size, now.forest.is_root(root)
+  require now.keys.size == now.forest.roots.size
+  require every at in start..log.size { now.forest.roots.get(log[at].node()) != root }
+  decreases log.size - start
+  claim now.keeps_group(state_at(past, now, start), root)
+
+  if start < log.size {
+    history_keeps_keys(past, log, now, start + 1)
+    history_keeps_group(past, log, now, start + 1, root)
+    prove state_at(past, now, start + 1).follows(past[start], log[start])
+  }
 }

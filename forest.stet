@@ -264,6 +264,7 @@ pub spec fn Forest.follows_push(self, earlier: Forest) -> Bool {
   @nodes.size == earlier.nodes.size + 1
     and @nodes[..earlier.nodes.size] == earlier.nodes
     and @next[..earlier.nodes.size] == earlier.next
+    and @roots == earlier.roots + [u32(earlier.nodes.size)]
     and @tree_count == earlier.tree_count + 1
 }
 
@@ -274,6 +275,7 @@ pub spec fn Forest.follows_link(self, earlier: Forest, link: Link) -> Bool {
     and @tree_count == earlier.tree_count - 1
     and @nodes.size == earlier.nodes.size
     and @next == linked_rings(earlier.next, link)
+    and @roots == relinked(earlier.roots, link)
     and every i, was in earlier.nodes {
       @nodes[i].parent() == (if i == link.child { link.parent } else { was.parent() })
         and @nodes[i].size

@@ -81,9 +81,20 @@ pub fn Groups.representatives(self) -> List<K> {
 // group's first change.
 pub fn Groups.changed_by(self, changes: [Change<V>]) -> List<K> {
   proved require every change in changes { change.node() < @keys.size }
+  spec nodes = changes.map(change => change.node())
+
+  claim identical(result, @state().groups_of(nodes)) and result.all_distinct(key => key)
+  claim every node in nodes { result.has(@state().keys[@forest.roots[node]]) }
+  claim Node.parent.calls.size <= changes.size * (log2(@keys.size) + 1)
 
   var roots = Set<u32>()
-  for change in changes { roots.add(@forest.root(change.node())) }
+  for at, change in changes {
+    invariant roots.keys() == without_repeats(@state().roots_of(nodes)[..at])
+    invariant Node.parent.calls.size <= at * (log2(@keys.size) + 1)
+
+    roots.add(@forest.root(change.node()))
+  }
+
   @keys_of(roots.into_list())
 }
 
@@ -200,6 +211,20 @@ pub spec fn State.members(self, key: K) -> [K] { @keys.filter(other => @are_toge
 
 // Each key's representative in turn, without the repeats.
 pub spec fn State.groups(self) -> [K] { @keys_of(without_repeats(@forest.roots)) }
+
+// The same, for the keys of just these nodes.
+pub spec fn State.groups_of(self, nodes: [u32]) -> [K] {
+  @keys_of(without_repeats(@roots_of(nodes)))
+}
+
+pub spec fn State.roots_of(self, nodes: [u32]) -> [u32] { nodes.map(node => @forest.roots[node]) }
+
+// Whether this root's group has just the nodes and the value that it had earlier.
+pub spec fn State.keeps_group(self, earlier: State<K, V>, root: u32) -> Bool {
+  identical(@values.get(root), earlier.values.get(root)) and every node, its_root in @forest.roots {
+    (its_root == root) == (earlier.forest.roots.get(node) == root)
+  }
+}
 
 pub spec fn State.keys_of(self, nodes: [u32]) -> [K] { nodes.map(node => @keys[node]) }
 
