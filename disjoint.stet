@@ -7,7 +7,7 @@
 pub module
 
 import ./forest { log2 }
-import ./groups { Change, Groups, State }
+import ./groups { Change, Groups, State, kept_group_agrees }
 import ./node { Node }
 
 pub type DisjointSets<K: Key + Copy, V: Owned> {
@@ -314,6 +314,7 @@ pub fn DisjointSets.group_count(self) -> Size {
 pub fn DisjointSets.checkpoint(edit self) -> Checkpoint<K, V> uses Random {
   claim identical(@state(), (old self).state()) and identical(@saved(result), some(@state()))
   claim @has_given(result) and not (old self).has_given(result)
+  claim identical(@log_before(result), old @log)
   claim result.depth == old @marks.size
   claim every other: Checkpoint<K, V> {
     @is_open(other) == ((old self).is_open(other) or other == result)
@@ -351,9 +352,7 @@ pub fn DisjointSets.changed_since(self, checkpoint: Checkpoint<K, V>) -> List<K>
   claim if succeeds and @saved(checkpoint) is some(then) {
     every key: K {
       if now.representative(key) is some(group) and not result.has(group) {
-        identical(now.value(key), then.value(key)) and every other: K {
-          now.are_together(key, other) == then.are_together(key, other)
-        }
+        now.agrees_on(then, key)
       }
     }
   }
@@ -364,10 +363,14 @@ pub fn DisjointSets.changed_since(self, checkpoint: Checkpoint<K, V>) -> List<K>
 
   log_size = @marks[checkpoint.depth].log_size
   proof history_keeps_keys(@past, @log, @state(), log_size)
-  prove every root in now.forest.roots {
-    if not now.roots_of(nodes).has(root) { now.keeps_group(state_at(@past, now, log_size), root) }
+  spec earlier = state_at(@past, now, log_size)
+  prove every key: K {
+    if now.root(key) is some(root) and not now.roots_of(nodes).has(root) {
+      now.agrees_on(earlier, key)
+    }
   } by {
-    history_keeps_group(@past, @log, now, log_size, root)
+    if now.root(key) is some(root) { history_keeps_group(@past, @log, now, log_size, root) }
+    kept_group_agrees(now, earlier, key)
   }
 
   @groups.changed_by(@log[log_size..])
@@ -379,6 +382,7 @@ pub fn DisjointSets.roll_back(edit self, checkpoint: Checkpoint<K, V>) fails Sta
   claim fails == not (old self).is_open(checkpoint)
   claim if fails { identical(self, old self) }
   claim if succeeds { identical(some(@state()), (old self).saved(checkpoint)) }
+  claim if succeeds { identical(@log, (old self).log_before(checkpoint)) }
   claim if succeeds {
     every other: Checkpoint<K, V> {
       @is_open(other) == ((old self).is_open(other) and other.id <= checkpoint.id)
@@ -472,7 +476,12 @@ pub fn DisjointSets.attempt<K, V, R, E>(
   claim every DisjointSets<K, V>.checkpoint(_) returned own {
     every run_work<K, V, R>(left, _) returned outcome {
       if left.is_open(own) {
-        succeeds and identical(result, outcome) and identical(@state(), left.state())
+        succeeds
+          and identical(result, outcome)
+          and identical(@state(), left.state())
+          and every outer: Checkpoint<K, V> {
+            if @is_open(outer) { @changed_nodes(outer) == left.changed_nodes(outer) }
+          }
       } else {
         fails LostCheckpoint and identical(self, left)
       }
@@ -533,6 +542,10 @@ internal spec fn DisjointSets.has_history(self) -> Bool {
   not (@marks.is_empty() and @log.is_empty())
 }
 
+internal spec fn DisjointSets.has_history_of(self, other: DisjointSets<K, V>) -> Bool {
+  @marks == other.marks and identical(@log, other.log)
+}
+
 // Whether any open checkpoint has this stamp.
 internal spec fn DisjointSets.has_stamp(self, stamp: Int) -> Bool {
   @marks.any(mark => mark.stamp == stamp)
@@ -545,7 +558,9 @@ internal spec fn DisjointSets.keeps_checkpoints_of(self, earlier: DisjointSets<K
     })
     and every checkpoint: Checkpoint<K, V> {
       if earlier.has_given(checkpoint) and @is_open(checkpoint) {
-        earlier.is_open(checkpoint) and identical(@saved(checkpoint), earlier.saved(checkpoint))
+        earlier.is_open(checkpoint)
+          and identical(@saved(checkpoint), earlier.saved(checkpoint))
+          and identical(@log_before(checkpoint), earlier.log_before(checkpoint))
       }
     }
 }
@@ -559,7 +574,14 @@ internal spec fn DisjointSets.saved(self, checkpoint: Checkpoint<K, V>) -> State
   }
 }
 
+// The log that rolling back to a checkpoint would leave.
+spec fn DisjointSets.log_before(self, checkpoint: Checkpoint<K, V>) -> [Change<V>] {
+  if not @is_open(checkpoint) { return [] }
+  @log[..@marks[checkpoint.depth].log_size]
+}
+
 // A node for each change since the checkpoint that hasn't been undone, oldest first.
+// `count_a_step`, in proved.stet, says what each call does to these.
 internal spec fn DisjointSets.changed_nodes(self, checkpoint: Checkpoint<K, V>) -> [u32] {
   if not @is_open(checkpoint) { return [] }
   @log[@marks[checkpoint.depth].log_size..].map(change => change.node())

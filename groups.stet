@@ -219,6 +219,14 @@ pub spec fn State.groups_of(self, nodes: [u32]) -> [K] {
 
 pub spec fn State.roots_of(self, nodes: [u32]) -> [u32] { nodes.map(node => @forest.roots[node]) }
 
+// Whether the key's group has the same keys and the same value in both states.
+pub spec fn State.agrees_on(self, earlier: State<K, V>, key: K) -> Bool {
+  opaque
+  identical(@value(key), earlier.value(key)) and every other: K {
+    @are_together(key, other) == earlier.are_together(key, other)
+  }
+}
+
 // Whether this root's group has just the nodes and the value that it had earlier.
 pub spec fn State.keeps_group(self, earlier: State<K, V>, root: u32) -> Bool {
   identical(@values.get(root), earlier.values.get(root)) and every node, its_root in @forest.roots {
@@ -300,5 +308,26 @@ proof fn tree_has_members<K: Key + Copy, V: Owned>(
     } else {
       tree_has_members(state, root, nodes, end - 1)
     }
+  }
+}
+
+pub proof fn kept_group_agrees<K: Key + Copy, V: Owned>(
+  now: State<K, V>,
+  earlier: State<K, V>,
+  key: K,
+) {
+  require earlier.keys.size <= now.keys.size, now.keys.size == now.forest.roots.size
+  require earlier.keys.size == earlier.forest.roots.size
+  require every node, other in earlier.keys { identical(now.keys[node], other) }
+  require now.root(key) is some(root) and now.keeps_group(earlier, root)
+  claim now.agrees_on(earlier, key)
+
+  prove every other: K {
+    earlier.keys.find(other)
+      == if now.keys.find(other) is some(node) and node < earlier.keys.size {
+        some(node)
+      } else {
+        none
+      }
   }
 }

@@ -1,6 +1,7 @@
 // Laws about several calls, in terms of what a user can see. This file is only here for its proofs,
 // and the package's users can't import it.
 import ./disjoint { Checkpoint, DisjointSets, LostCheckpoint, MissingKey, StaleCheckpoint }
+import ./forest { without_repeats }
 import ./groups { State }
 import ./order  // This has a release prove the law about the order of unions too.
 
@@ -119,9 +120,41 @@ pub fn change_and_roll_back(edit sets: Sets, jobs: [Job]) {
     }
   }
 
+  claim every outer: Point {
+    if succeeds and (old sets).is_open(outer) {
+      sets.changed_since(outer) == (old sets).changed_since(outer)
+    }
+  }
+
   start = sets.checkpoint()
   do_jobs(edit sets, jobs)
   sets.roll_back(start)
+}
+
+// These are the changes that `changed_since` counts. An add, a union that joins two groups and an
+// update each count once, for their key's group, until a rollback takes them back.
+pub fn count_a_step(edit sets: Sets, point: Point, step: Step) {
+  spec was = old sets
+  spec before = was.changed_nodes(point)
+
+  claim if was.is_open(point) and step is :add(key, _) {
+    sets.changed_nodes(point) == before + change_at(sets, key, not was.has(key))
+  }
+
+  claim if was.is_open(point) and step is :union(key, _) | :update(key, _) {
+    sets.changed_nodes(point) == before + change_at(sets, key, difference returned _)
+  }
+
+  claim if sets.is_open(point) and step is :roll_back(inner) {
+    before == sets.changed_nodes(point) + was.changed_nodes(inner)
+  }
+
+  // A checkpoint that the step opens starts with no changes.
+  claim if sets.is_open(point) and step is :checkpoint | :release(_) {
+    sets.changed_nodes(point) == before
+  }
+
+  take_step(edit sets, step)
 }
 
 // A stale checkpoint never opens again.
@@ -209,6 +242,10 @@ pub fn attempt_anything(edit sets: Sets, left: Sets, ending: Ending) -> Int {
 pub fn attempt_jobs(edit sets: Sets, jobs: [Job], ending: Ending) -> Int {
   claim sets.keeps_checkpoints_of(old sets)
   claim if fails and not fails LostCheckpoint(_) { identical(sets.state(), (old sets).state()) }
+  claim if fails and not fails LostCheckpoint(_) { sets.has_history_of(old sets) }
+  claim if fails and not fails LostCheckpoint(_) {
+    every point: Point { sets.changed_nodes(point) == (old sets).changed_nodes(point) }
+  }
 
   // Unless it's lost, it ends as its work did, except that it turns a LostCheckpoint into a
   // StaleCheckpoint.
@@ -280,6 +317,17 @@ pub proof fn groups_have_each_key_once(sets: Sets, key: Text) {
     sets.representative(group) == group
       and sets.state().members(group).has(key) == (sets.representative(key) == group)
   }
+
+  spec state = sets.state()
+  spec roots = without_repeats(state.forest.roots)
+  prove every node, other in state.keys { state.root(other) == state.forest.roots[node] }
+  prove every at, root in roots {
+    state.forest.is_root(root) and groups[at] == state.keys[root]
+  }
+}
+
+spec fn change_at(sets: Sets, key: Text, does_count: Bool) -> [u32] {
+  if does_count and sets.state().root(key) is some(root) { [root] } else { [] }
 }
 
 spec fn is_stale(sets: Sets, point: Point) -> Bool {
