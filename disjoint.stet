@@ -637,7 +637,6 @@ proof fn history_keeps_group<K: Key + Copy, V: Owned>(
   claim now.keeps_group(state_at(past, now, start), root)
 
   if start < log.size {
-    history_keeps_keys(past, log, now, start + 1)
     history_keeps_group(past, log, now, start + 1, root)
     prove state_at(past, now, start + 1).follows(past[start], log[start])
   }

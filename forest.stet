@@ -77,6 +77,7 @@ pub fn Forest.tree_nodes(self, root: u32) -> List<u32> {
 
   var found: List<u32> = [root], at = @next[root]
   while at != root {
+    // It has found the root, and just those nodes that are farther from it than this one.
     invariant at < @roots.size and @roots[at] == root and found.all_distinct(node => node)
     invariant every node in found {
       node < @roots.size
@@ -107,8 +108,8 @@ pub fn Forest.all_roots(self) -> List<u32> {
 
   var found = List<u32>(), is_found = List.filled(@nodes.size, false)
   for node in 0..@nodes.size {
+    // These are the roots of the nodes so far.
     invariant found == without_repeats(@roots[..node])
-    invariant every other, is_listed in is_found { is_listed == found.has(u32(other)) }
     invariant Node.parent.calls.size <= node * (log2(@roots.size) + 1)
 
     root = @root(u32(node))
@@ -128,7 +129,6 @@ pub fn Forest.push(edit self) {
   claim @follows_push(old self)
 
   node = u32(@nodes.size)
-  proof push_keeps_rings(@next, @roots, @distances, node)
   @nodes.push(Node.alone(node))
   @next.push(node)
   @tree_count += 1
@@ -310,11 +310,6 @@ proof fn link_takes_a_root(roots: [u32], link: Link, end: Int) {
       - (if link.child < end { 1 } else { 0 })
 
   if end > 0 { link_takes_a_root(roots, link, end - 1) }
-}
-
-proof fn push_keeps_rings(next: [u32], roots: [u32], distances: [Int], node: u32) {
-  require are_rings(next, roots, distances), node == roots.size, every root in roots { root < node }
-  claim are_rings(next + [node], roots + [node], distances + [0])
 }
 
 proof fn link_keeps_rings(next: [u32], roots: [u32], distances: [Int], link: Link) {
