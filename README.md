@@ -55,26 +55,36 @@ If a generic function of yours hands its closure on to `attempt`, declare that c
 If you call `checkpoint` or `attempt` on several sets in a test that has parameters, give it `with Random = FakeRandom.new()`, from `clock`. Otherwise Stet generates the stamps, and they may be equal.
 
 ## Costs
-A lookup or a union hashes its keys and follows at most log2(group size) links for each. A checkpoint takes constant time, and a rollback takes constant time for each change that it undoes. Those times are amortized, and leave out `merge` and dropping values.
+A lookup, an update or a union hashes its keys and follows at most log2(group size) links for each. A checkpoint takes constant time, and a rollback takes constant time for each change that it undoes. Those times are amortized, and leave out `merge`, `change` and dropping values.
 
-While a checkpoint is open, each union keeps the two values that it replaced, so release checkpoints that you've finished with. The package never copies a value, but `merge` only reads its arguments, so hold large parts that a merged value shares in a `Frozen`. Like a Set, the sets hold at most 2^32 - 1 keys.
+`members` takes n log n time for a group of n keys, however many other keys there are. `groups` costs a lookup for each key, and `changed_since` one for each change that counts.
+
+While a checkpoint is open, each union keeps the two values that it replaced, and each update keeps one, so release checkpoints that you've finished with. The package never copies a value, but `merge` and `change` only read their arguments, so hold large parts that the new value shares in a `Frozen`. Like a Set, the sets hold at most 2^32 - 1 keys.
 
 A copy that you make inside an attempt has that attempt's checkpoint, which never closes by itself, so the copy goes on keeping replaced values. To stop that, call `release_all` on the copy.
 
-test/scale.stet prints timings. With a million Int keys, one machine took about 50 ns for a union, 120 ns for a random lookup in the deepest possible tree, and 10 ns to undo a union.
+test/scale.stet prints timings. With a million Int keys, one machine took about 50 ns for a union, 120 ns for a random lookup in the deepest possible tree, and 10 ns to undo a union. It took 400 ns to join two groups of four, update them, list the change and its members, and roll back.
 
 ## What's proved
 Groups and values:
 - A new key is alone with its value. A union joins its two groups and no others, so keys are together exactly when a chain of unions connects them.
 - A union calls `merge` once if its keys are in two groups, with their values in the order of the keys, and otherwise never. The joined group gets its result, and other groups keep their values.
 - If `merge` is associative and commutative, the same unions give every key the same value, in any order, either way round and however often each is repeated. This is proved for any merge of Ints that always returns, starting from any sets, with no other calls between the unions.
-- A group's size is the number of its keys. Its keys share a representative that's one of them, and that stays while keys are added, other groups are joined, and checkpoints are opened and released.
+- An update calls `change` once with its group's value, or fails with `MissingKey` and never calls it if the key is unknown. That group gets the result, and the keys, groups, sizes, representatives and other values stay.
+- A group's size is the number of its keys. Its keys share a representative that's one of them, and that stays while keys are added, values are updated, other groups are joined, and checkpoints are opened and released.
 - `key_count` and `group_count` are the numbers of keys and of groups.
-- A refused `add`, `union`, `roll_back` or `release`, a failed merge, and a union of keys that are already together leave the keys, groups and values as they were.
+- A refused `add`, `union`, `update`, `roll_back` or `release`, a failed `merge` or `change`, and a union of keys that are already together leave the keys, groups and values as they were.
+
+Lists:
+- `members` gives exactly the keys that are together with yours, each once, in the order they were added.
+- `groups` gives each group's representative once, in the order of their earliest keys. Each key is among the members of just one of them.
+- `changed_since` is refused exactly when its checkpoint is stale. Otherwise it gives each changed group's present representative once, in the order of their earliest changes.
+- An add, a union that joined two groups and an update each count as a change, until a rollback or a failed attempt undoes it. A call that failed and a union of keys that were together don't count. An inner checkpoint, its release and an attempt's success lose no change.
+- A group that `changed_since` leaves out has just the keys and the value that it had at the checkpoint.
 
 Checkpoints and attempts:
-- Rolling back restores the keys, groups, values, representatives and counts that there were at the checkpoint, whatever was added, joined, attempted, released or rolled back in between.
-- `release_all` leaves the keys, groups, values and representatives as they were, and no earlier checkpoint ever opens again. The sets then keep no replaced value through any adds, unions, rollbacks and releases, until you open another checkpoint. With none open, it changes nothing.
+- Rolling back restores the keys, groups, values, representatives, counts and all three lists that there were at the checkpoint, whatever was added, joined, updated, attempted, released or rolled back in between.
+- `release_all` leaves the keys, groups, values and representatives as they were, and no earlier checkpoint ever opens again. The sets then keep no replaced value through any adds, unions, updates, rollbacks and releases, until you open another checkpoint. With none open, it changes nothing.
 - A rollback or a release is refused exactly when its checkpoint is stale. Each makes just the checkpoints stale that the table says, and no call opens a stale one again.
 - `attempt` fails with `LostCheckpoint` exactly when its own checkpoint isn't open at the end of the closure. The sets then stay as the closure left them.
 - Otherwise, an attempt whose closure succeeds keeps its changes and returns its result. One whose closure fails is undone, and fails with the same type of failure, or with `StaleCheckpoint` in place of `LostCheckpoint`. Either way, the checkpoints that are open afterward are just those that were before. That holds however deeply attempts are nested.
@@ -82,11 +92,11 @@ Checkpoints and attempts:
 - A copy has the checkpoints that were open. If it and the original then each open one, the other refuses it, provided that the two random stamps differ.
 
 Costs:
-- For each key that they're given, `union`, `are_together`, `value`, `group_size` and `representative` read at most log2(group size) + 1 links, counting the root's link to itself. No other call reads any, apart from what your closures do.
+- For each key that they're given, `union`, `update`, `are_together`, `value`, `group_size`, `representative` and `members` read at most log2(group size) + 1 links on the way to its root, counting the root's link to itself. `groups` reads at most log2(number of keys) + 1 for each key, and `changed_since` as many for each change. No other call reads any, apart from what your closures do.
 - A rollback undoes each change since the checkpoint once.
 
 ### Where the proofs stop
-They're checked for Int and Text keys with Int values, and the laws about several calls for Text keys. Those laws are in proved.stet and order.stet. The count of `merge`'s calls is proved with one merge, which can fail. The proofs are about calls that return, so they don't rule out a panic.
+They're checked for Int and Text keys with Int values, and the laws about several calls for Text keys. Those laws are in proved.stet and order.stet. How often `merge` and `change` are called, and which calls count as changes, are proved with one of each, which can fail. The proofs are about calls that return, so they don't rule out a panic.
 
 The laws about checkpoints cover the calls in the table. They don't cover assigning other sets to your variable, except where they say so. Nor do those about `LostCheckpoint` cover one that's hidden in a generic function's `E`, as described above.
 
@@ -95,7 +105,8 @@ The laws about checkpoints cover the calls in the table. They don't cover assign
 - That `attempt` calls its closure just once, and passes on the very failure that it gave.
 - That unrelated sets, or an earlier copy that you've gone back to, refuse a checkpoint.
 - That `release_all` on a copy leaves the original alone, and that the memory really is freed. test/best_answer.stet measures it.
-- The time that hashing, undoing and all else but following links take. test/scale.stet makes each call on a million keys, where one that took linear time wouldn't finish.
+- That the memory of an updated value really is freed when no checkpoint is open. test/many_updates.stet measures it.
+- The time that hashing, undoing, gathering and sorting `members`, and all else but following links take. test/scale.stet makes each call on a million keys, where one that took linear time wouldn't finish.
 
 tests/model.tests compares the package with a slow model on random steps, which include nested attempts, and copying and swapping the sets.
 
