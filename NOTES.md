@@ -1,7 +1,9 @@
 # Notes
 
 ## Open questions
-None.
+- Should a run keep only the value from before it, even if I open a checkpoint in the middle of it?
+  Rolling back to that checkpoint would then break rule 3. So the run also keeps the value that the
+  group had there, but only while that checkpoint is open.
 
 ## Rules that must always hold
 1. Two keys are together exactly when a chain of unions that haven't been rolled back connects them.
@@ -27,8 +29,13 @@ None.
     checkpoint.
 13. The cost of `members` doesn't depend on the keys outside the group, and `changed_since` costs
     about a lookup for each change. A union and its undoing stay cheap however large both groups are.
+14. A run of updates of one group takes no more memory, and no more time for each step, the longer
+    that it goes on. It keeps the value from before it, and at most one for each checkpoint that was
+    opened during it and is still open. For the costs in rules 6 and 13, it's one change.
+15. Each update in a run is given the value that the one before it left.
 
 ## Other rules
+- An add, a union or an update that has been undone no longer ends a run.
 - `UnknownKey` says whether a union's first or second key is unknown. If both are, it's the first.
 - If an attempt's closure leaves other sets in place of the ones that it was given, they stay, and
   `attempt` fails with `LostCheckpoint`. The exception is a copy that was made inside this attempt
