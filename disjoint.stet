@@ -12,7 +12,8 @@ import ./node { Node }
 
 pub type DisjointSets<K: Key + Copy, V: Owned> {
   groups: Groups<K, V>,
-  // The changes since the oldest open checkpoint. It's empty if none is open.
+  // The changes since the oldest open checkpoint. It's empty if none is open. A run of updates of
+  // one group is one change, with the value from before its first update.
   log: List<Change<V>>,
   // The open checkpoints, oldest first.
   marks: List<Mark>,
@@ -224,7 +225,11 @@ pub fn DisjointSets.update<K, V, E>(edit self, key: K, change: fn(V) -> V fails 
   root = @groups.root(key) else fail MissingKey {}
   value = change(@groups.value(root))
   updated = @groups.set_value(root, value)
-  if not @marks.is_empty() {
+  newest = @marks.last() else return
+
+  // A run already has the value to return to, unless a checkpoint has been opened since.
+  is_in_run = @log.last() is some(latest) and latest.is_update_of(root)
+  if not is_in_run or newest.log_size == @log.size {
     @log.push(updated)
     @past = proof_only(@past + [was])
   }

@@ -25,6 +25,8 @@ pub fn Change.node(self) -> u32 {
   }
 }
 
+pub fn Change.is_update_of(self, root: u32) -> Bool { self is :updated(node, _) and node == root }
+
 pub fn Groups.new() -> Groups<K, V> { Groups { keys: Set(), forest: Forest.new(), values: [] } }
 
 pub fn Groups.root(self, key: K) -> u32? {

@@ -1,0 +1,72 @@
+// Checks that a run of updates stays cheap while a checkpoint is open. If it kept each value, the
+// lists would take gigabytes, and the million calls of `changed_since` wouldn't finish.
+import disjoint { DisjointSets }
+import unix
+
+type Lists = DisjointSets<Text, List<Int>>
+
+data WrongAnswer {}
+data TooMuchMemory {}
+data Refused {}
+
+// The most bytes that the process has held so far.
+fn peak_memory() -> Int {
+  :ok(_, _, peak) = Process.resource_usage() else panic("a process can read its own usage")
+  peak
+}
+
+// Runs a drag, and fails if that took more than a few megabytes.
+fn measured<E>(name: Str, drag: fn() fails E) {
+  (before, start) = (peak_memory(), Clock.monotonic())
+  drag()
+  (grown, took) = (peak_memory() - before, Clock.monotonic() - start)
+  Console.print("{name}: {grown >> 20} MB more, in {took.ms()} ms")
+  if grown > 8 << 20 { fail TooMuchMemory {} }
+}
+
+fn appended(first: List<Int>, second: List<Int>) -> List<Int> { first + second }
+
+fn refuse(_items: List<Int>) -> List<Int> { fail Refused {} }
+
+// Lengthens the list, and then makes calls that don't end a run.
+fn lengthen(edit sets: Lists, item: Int) {
+  key = if item % 2 == 0 { "a" } else { "b" }
+  sets.update(key, items => items + [item])
+  if sets.value(key)?.size != item + 1 { fail WrongAnswer {} }
+  sets.update(key, refuse) catch Refused(_) {}
+  if sets.union("a", "b", appended) { fail WrongAnswer {} }
+}
+
+fn drag_a_list<E>(step: fn(edit Lists, Int) fails E) {
+  step_count = 20_000
+  var sets = Lists.new()
+  for key in ["a", "b"] { sets.add(key, []) }
+  sets.union("a", "b", appended)
+
+  start = sets.checkpoint()
+  for item in 0..step_count { step(edit sets, item) }
+  if sets.value("a") != List.filled_by(step_count, item => item) { fail WrongAnswer {} }
+  sets.roll_back(start)
+  if sets.value("a")?.size != 0 { fail WrongAnswer {} }
+}
+
+fn drag_a_number<E>(step: fn(edit DisjointSets<Text, Int>) fails E) {
+  step_count = 1_000_000
+  var sets = DisjointSets<Text, Int>.new()
+  for at, key in ["a", "b", "c"] { sets.add(key, 1 << at) }
+
+  start = sets.checkpoint()
+  for _ in 0..step_count {
+    step(edit sets)
+    if sets.changed_since(start) is not ["a"] { fail WrongAnswer {} }
+  }
+
+  if sets.value("a") != step_count + 1 { fail WrongAnswer {} }
+  sets.roll_back(start)
+  if sets.value("a") != 1 { fail WrongAnswer {} }
+}
+
+fn main() {
+  measured("a list", () => drag_a_list((edit sets, item) => lengthen(edit sets, item)))
+  measured("a number", () => drag_a_number((edit sets) => sets.update("a", value => value + 1)))
+}
