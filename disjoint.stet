@@ -17,6 +17,8 @@ pub type DisjointSets<K: Key + Copy, V: Owned> {
   log: List<Change<V>>,
   // The open checkpoints, oldest first.
   marks: List<Mark>,
+  // The values from the middle of runs that open checkpoints need, oldest first.
+  waypoints: List<Waypoint<K, V>>,
   // A rollback doesn't restore this, so no id is used twice.
   next_id: Int,
   // What the groups were before each change in the log.
@@ -49,7 +51,32 @@ pub type DisjointSets<K: Key + Copy, V: Owned> {
 
 // The id tells a checkpoint from the others of these sets. A copy of the sets goes on to use the
 // same ids, so it takes the stamp, which is random, to tell it from those of other sets.
-type Mark { id: Int, stamp: Int, log_size: Size }
+type Mark { id: Int, stamp: Int, log_size: Size, waypoint_count: Size }
+
+// The first update after a checkpoint that was opened in the middle of a run, which is the last of
+// the first `log_size` changes. It's kept out of the log, so that closing the checkpoint can drop
+// it without moving any later change.
+type Waypoint<K: Key + Copy, V: Owned> {
+  log_size: Size,
+  update: Change<V>,
+  earlier: ProofOnly<State<K, V>>,
+}
+
+// Whether a run that began before this checkpoint went on after it. If so, its waypoint is the
+// first one since it was opened. Checkpoints with no change between them share one.
+fn Mark.splits_run<K: Key + Copy, V: Owned>(self, waypoints: [Waypoint<K, V>]) -> Bool {
+  waypoints.get(@waypoint_count) is some(waypoint) and waypoint.log_size == @log_size
+}
+
+// How many of the waypoints this checkpoint and those outside it need.
+fn Mark.waypoints_needed<K: Key + Copy, V: Owned>(self, waypoints: [Waypoint<K, V>]) -> Size {
+  @waypoint_count + Int(@splits_run(waypoints))
+}
+
+// Where in the log the changes since this checkpoint begin. A run that it splits is one of them.
+fn Mark.first_change<K: Key + Copy, V: Owned>(self, waypoints: [Waypoint<K, V>]) -> Int {
+  @log_size - Int(@splits_run(waypoints))
+}
 
 // Names a state that the sets can return to. It's open until it's released, by itself or by
 // `release_all`, or until an earlier checkpoint is released or rolled back to. Then it's stale.
@@ -97,7 +124,14 @@ pub fn DisjointSets.new() -> DisjointSets<K, V> {
   claim result.key_count() == 0 and result.group_count() == 0
   claim every checkpoint: Checkpoint<K, V> { not result.is_open(checkpoint) }
 
-  DisjointSets { groups: Groups.new(), log: [], marks: [], next_id: 0, past: proof_only([]) }
+  DisjointSets {
+    groups: Groups.new(),
+    log: [],
+    marks: [],
+    waypoints: [],
+    next_id: 0,
+    past: proof_only([]),
+  }
 }
 
 // Adds a key in a group of its own.
@@ -227,11 +261,13 @@ pub fn DisjointSets.update<K, V, E>(edit self, key: K, change: fn(V) -> V fails 
   updated = @groups.set_value(root, value)
   newest = @marks.last() else return
 
-  // A run already has the value to return to, unless a checkpoint has been opened since.
+  // A run drops the value that it replaces, unless the group had that at a checkpoint.
   is_in_run = @log.last() is some(latest) and latest.is_update_of(root)
-  if not is_in_run or newest.log_size == @log.size {
+  if not is_in_run {
     @log.push(updated)
     @past = proof_only(@past + [was])
+  } else if newest.log_size == @log.size and not newest.splits_run(@waypoints) {
+    @waypoints.push(Waypoint { log_size: @log.size, update: updated, earlier: proof_only(was) })
   }
 }
 
@@ -330,7 +366,7 @@ pub fn DisjointSets.checkpoint(edit self) -> Checkpoint<K, V> uses Random {
 
   stamp = Random.below(Int.max_value())
   checkpoint = Checkpoint<K, V> { depth: @marks.size, id: @next_id, stamp }
-  @marks.push(Mark { id: @next_id, stamp, log_size: @log.size })
+  @marks.push(Mark { id: @next_id, stamp, log_size: @log.size, waypoint_count: @waypoints.size })
   @next_id += 1
   checkpoint
 }
@@ -366,7 +402,8 @@ pub fn DisjointSets.changed_since(self, checkpoint: Checkpoint<K, V>) -> List<K>
 
   if not @is_open(checkpoint) { fail StaleCheckpoint {} }
 
-  log_size = @marks[checkpoint.depth].log_size
+  mark = @marks[checkpoint.depth]
+  spec log_size = mark.log_size
   proof history_keeps_keys(@past, @log, @state(), log_size)
   spec earlier = state_at(@past, now, log_size)
   prove every key: K {
@@ -378,7 +415,7 @@ pub fn DisjointSets.changed_since(self, checkpoint: Checkpoint<K, V>) -> List<K>
     kept_group_agrees(now, earlier, key)
   }
 
-  @groups.changed_by(@log[log_size..])
+  @groups.changed_by(@log[mark.first_change(@waypoints)..])
 }
 
 // Restores the keys, groups and values to what they were at the checkpoint. It stays open, so that
@@ -401,10 +438,11 @@ pub fn DisjointSets.roll_back(edit self, checkpoint: Checkpoint<K, V>) fails Sta
 
   if not @is_open(checkpoint) { fail StaleCheckpoint {} }
 
-  log_size = @marks[checkpoint.depth].log_size
+  mark = @marks[checkpoint.depth]
   @marks.truncate(checkpoint.depth + 1)
-  while @log.size > log_size {
-    invariant log_size <= @log.size <= old @log.size and identical(@past, (old @past)[..@log.size])
+  while @log.size > mark.log_size {
+    invariant mark.log_size <= @log.size <= old @log.size
+      and identical(@past, (old @past)[..@log.size])
 
     // Each undo leads back to the state that the groups had when the log was this long.
     invariant identical(@groups.state(), state_at(old @past, (old self).state(), @log.size))
@@ -412,6 +450,13 @@ pub fn DisjointSets.roll_back(edit self, checkpoint: Checkpoint<K, V>) fails Sta
     change = @log.pop() else panic("the log has more than log_size changes")
     @groups.undo(change, proof_only(@past[@log.size]))
     @past = proof_only(@past[..@log.size])
+  }
+
+  // A run that began before the checkpoint stays in the log, and only goes back to its waypoint.
+  @waypoints.truncate(mark.waypoints_needed(@waypoints))
+  if mark.splits_run(@waypoints) {
+    Waypoint { update, earlier, .. } = @waypoints.pop() else panic("the mark has a waypoint")
+    @groups.undo(update, earlier)
   }
 }
 
@@ -430,8 +475,11 @@ pub fn DisjointSets.release(edit self, checkpoint: Checkpoint<K, V>) fails Stale
   if not @is_open(checkpoint) { fail StaleCheckpoint {} }
 
   @marks.truncate(checkpoint.depth)
-  if @marks.is_empty() {
+  if @marks.last() is some(outer) {
+    @waypoints.truncate(outer.waypoints_needed(@waypoints))
+  } else {
     @log.clear()
+    @waypoints.clear()
     @past = proof_only([])
   }
 }
@@ -448,6 +496,7 @@ pub fn DisjointSets.release_all(edit self) {
   // `clear` would keep the lists' room, which is all that a plain value takes.
   @marks = []
   @log = []
+  @waypoints = []
   @past = proof_only([])
 }
 

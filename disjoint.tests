@@ -13,7 +13,14 @@ fn refuse(_first: Text, _second: Text) -> Text { fail Refused {} }
 
 // The sets have proof-only fields, and so no `==`. Tests compare these two instead.
 data Contents { group_count: Size, keys: List<(Text, u32?, Size?, Text?)> }
-data Everything { contents: Contents, log: List<Change<Text>>, marks: List<Mark>, next_id: Int }
+
+data Everything {
+  contents: Contents,
+  log: List<Change<Text>>,
+  marks: List<Mark>,
+  waypoints: List<(Size, Change<Text>)>,
+  next_id: Int,
+}
 
 fn contents(sets: DisjointSets<Text, Text>) -> Contents {
   keys = sets.groups.keys.map(
@@ -23,7 +30,13 @@ fn contents(sets: DisjointSets<Text, Text>) -> Contents {
 }
 
 fn everything(sets: DisjointSets<Text, Text>) -> Everything {
-  Everything { contents: contents(sets), log: sets.log, marks: sets.marks, next_id: sets.next_id }
+  Everything {
+    contents: contents(sets),
+    log: sets.log,
+    marks: sets.marks,
+    waypoints: sets.waypoints.map(waypoint => (waypoint.log_size, copy waypoint.update)),
+    next_id: sets.next_id,
+  }
 }
 
 test "a key starts out alone, with its own value" {
@@ -358,4 +371,91 @@ test "a copy from inside an attempt keeps no replaced value after release_all" {
   expect best.log.is_empty()
   best.union("a", "c", joined)
   expect best.value("a") == "abc" and best.log.is_empty()
+}
+
+// The values that updates have replaced and the sets still hold, sorted.
+fn kept_values(sets: DisjointSets<Text, Text>) -> List<Text> {
+  changes = sets.log + sets.waypoints.map(waypoint => copy waypoint.update)
+  changes
+    .filter_map(change => if change is :updated(_, value) { some(copy value) } else { none })
+    .sorted()
+}
+
+// Adds each letter to the key's value, with an update for each.
+fn append_each(edit sets: DisjointSets<Text, Text>, key: Str, added: Str) {
+  for letter in added.chars { sets.update(key, value => "{value}{letter}") }
+}
+
+test "an add, a union or an update of another group ends a run" {
+  var sets = letters("abc")
+  _ = sets.checkpoint()
+  append_each(edit sets, "a", "12")
+  match each(0..3) {
+    0 => sets.add("d", "d")
+    1 => _ = sets.union("b", "c", joined)
+    else => append_each(edit sets, "b", "1")
+  }
+
+  append_each(edit sets, "a", "34")
+  expect sets.log.size == 3
+  expect kept_values(sets).filter(value => value.starts_with("a")) == ["a", "a12"]
+}
+
+test "a run keeps a value for each checkpoint in it, until that one is closed" {
+  var sets = letters("a")
+  start = sets.checkpoint()
+  append_each(edit sets, "a", "12")
+  (outer, twin) = (sets.checkpoint(), sets.checkpoint())
+  append_each(edit sets, "a", "34")
+  inner = sets.checkpoint()
+  append_each(edit sets, "a", "56")
+
+  // It makes no difference whether the run has ended by then.
+  if each(false, true) { sets.add("b", "b") }
+  expect kept_values(sets) == ["a", "a12", "a1234"]
+
+  match each(0..6) {
+    0 => {
+      sets.release(inner)
+      expect kept_values(sets) == ["a", "a12"]
+    }
+    1 => {
+      sets.release(twin)
+      expect kept_values(sets) == ["a", "a12"]
+      sets.roll_back(outer)
+      expect sets.value("a") == "a12"
+    }
+    2 => {
+      sets.release(outer)
+      expect kept_values(sets) == ["a"] and sets.value("a") == "a123456"
+    }
+    3 => {
+      sets.roll_back(twin)
+      expect kept_values(sets) == ["a"] and sets.changed_since(outer).is_empty()
+    }
+    4 => {
+      sets.release(start)
+      expect kept_values(sets).is_empty()
+    }
+    else => {
+      sets.release_all()
+      expect kept_values(sets).is_empty()
+    }
+  }
+}
+
+test "a run goes on past an attempt that was undone" {
+  var sets = letters("ab")
+  _ = sets.checkpoint()
+  append_each(edit sets, "a", "12")
+  before = everything(sets)
+  expect sets.attempt((edit trial) => {
+    append_each(edit trial, "a", "xy")
+    append_each(edit trial, "b", "z")
+    fail Refused {}
+  }) fails Refused {}
+
+  expect everything(sets) == Everything { ..before, next_id: before.next_id + 1 }
+  append_each(edit sets, "a", "34")
+  expect kept_values(sets) == ["a"] and sets.value("a") == "a1234"
 }

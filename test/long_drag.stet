@@ -69,4 +69,19 @@ fn drag_a_number<E>(step: fn(edit DisjointSets<Text, Int>) fails E) {
 fn main() {
   measured("a list", () => drag_a_list((edit sets, item) => lengthen(edit sets, item)))
   measured("a number", () => drag_a_number((edit sets) => sets.update("a", value => value + 1)))
+
+  measured("a list, with an attempt for each step", () => drag_a_list((edit sets, item) => {
+    sets.attempt((edit trial) => lengthen(edit trial, item))
+  }))
+
+  measured(
+    "a number, with a try that's undone before each step",
+    () => drag_a_number((edit sets) => {
+      inner = sets.checkpoint()
+      for key in ["a", "b"] { sets.update(key, _ => 0) }
+      sets.roll_back(inner)
+      sets.update("a", value => value + 1)
+      sets.release(inner)
+    }),
+  )
 }
