@@ -127,6 +127,7 @@ fn main() {
   })
 
   edit_and_list(count)
+  split_a_run(count)
 }
 
 // Neither the other keys nor the sizes of the groups should slow an edit, or the list of what it
@@ -180,5 +181,38 @@ fn edit_and_list(count: Int) {
   timed("a key in groups", count, () => sets.groups().size == 2 and sets.value(0) == half)
   timed("a key in a huge group's members", half, () => {
     sets.members(0) == List.filled_by(half, key => key)
+  })
+}
+
+// Neither the checkpoints in a run nor the changes after it should slow a call.
+fn split_a_run(count: Int) {
+  var sets = DisjointSets<Int, Int>.new(), nested = List<Checkpoint<Int, Int>>()
+  sets.add(0, 0)
+  start = sets.checkpoint()
+  timed("a checkpoint in a run, with an update and its changed_since", count, () => {
+    var right = 0
+    for _ in 0..count {
+      nested.push(sets.checkpoint())
+      sets.update(0, value => value + 1)
+      right += Int(sets.changed_since(start) is [0])
+    }
+
+    right == count
+  })
+
+  for key in 1..count { sets.add(key, 0) }
+  timed("a release in a run that many changes follow", count / 2, () => {
+    for inner in reverse nested[count / 2..] { sets.release(inner) }
+    sets.value(0) == count
+  })
+
+  timed("a rollback into a run", count / 2, () => {
+    var right = 0
+    for at, inner in reverse nested[..count / 2] {
+      sets.roll_back(inner)
+      right += Int(sets.value(0) == at)
+    }
+
+    right == count / 2 and sets.key_count() == 1
   })
 }
