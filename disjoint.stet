@@ -28,10 +28,21 @@ pub type DisjointSets<K: Key + Copy, V: Owned> {
   claim every mark in @marks { mark.log_size <= @log.size and mark.id < @next_id }
   claim every inner in 0..@marks.size {
     every outer in 0..inner {
-      @marks[outer].log_size <= @marks[inner].log_size and @marks[outer].id < @marks[inner].id
+      @marks[outer].log_size <= @marks[inner].log_size
+        and @marks[outer].waypoint_count <= @marks[inner].waypoint_count
+        and @marks[outer].id < @marks[inner].id
     }
   }
   claim if @marks.is_empty() { @log.is_empty() }
+  claim every waypoint in @waypoints { waypoint.is_in_history(@past, @log, @groups.state()) }
+  claim are_in_step(@marks, @waypoints)
+  // A run is a single change, and each value from the middle of one has its own open checkpoint.
+  claim every at in 1..@log.size {
+    not (@log[at] is :updated(root, _) and @log[at - 1].is_update_of(root))
+  }
+  claim every at in 0..@waypoints.size {
+    any mark in @marks { mark.waypoint_count == at and mark.splits_run(@waypoints) }
+  }
   // A checkpoint that has been given out never comes to stand for another state. It can only become
   // stale, and then it stays so. `attempt` is left out since its closure could do anything.
   claim every pub method except [attempt] { @keeps_checkpoints_of(old self) }
@@ -356,6 +367,7 @@ pub fn DisjointSets.checkpoint(edit self) -> Checkpoint<K, V> uses Random {
   claim identical(@state(), (old self).state()) and identical(@saved(result), some(@state()))
   claim @has_given(result) and not (old self).has_given(result)
   claim identical(@log_before(result), old @log)
+  claim identical(@waypoints_before(result), old @waypoints)
   claim result.depth == old @marks.size
   claim every other: Checkpoint<K, V> {
     @is_open(other) == ((old self).is_open(other) or other == result)
@@ -382,7 +394,7 @@ pub fn DisjointSets.is_open(self, checkpoint: Checkpoint<K, V>) -> Bool {
 pub fn DisjointSets.changed_since(self, checkpoint: Checkpoint<K, V>) -> List<K>
     fails StaleCheckpoint {
   spec now = @state()
-  spec nodes = @changed_nodes(checkpoint)
+  spec nodes = @changes(checkpoint).map(change => change.node)
 
   claim fails == not @is_open(checkpoint)
   claim if succeeds {
@@ -403,19 +415,30 @@ pub fn DisjointSets.changed_since(self, checkpoint: Checkpoint<K, V>) -> List<K>
   if not @is_open(checkpoint) { fail StaleCheckpoint {} }
 
   mark = @marks[checkpoint.depth]
-  spec log_size = mark.log_size
-  proof history_keeps_keys(@past, @log, @state(), log_size)
-  spec earlier = state_at(@past, now, log_size)
+  first = mark.first_change(@waypoints)
+  spec earlier = @state_at_mark(mark)
+  proof history_keeps_keys(@past, @log, now, first)
+  proof history_keeps_keys(@past, @log, now, mark.log_size)
+  prove identical(earlier.keys, state_at(@past, now, mark.log_size).keys)
+  prove nodes == @log[first..].map(change => change.node())
   prove every key: K {
     if now.root(key) is some(root) and not now.roots_of(nodes).has(root) {
       now.agrees_on(earlier, key)
     }
   } by {
-    if now.root(key) is some(root) { history_keeps_group(@past, @log, now, log_size, root) }
+    if now.root(key) is some(root) {
+      prove every at in first..@log.size {
+        now.roots_of(nodes)[at - first] == now.forest.roots[@log[at].node()]
+      }
+
+      history_keeps_group(@past, @log, now, mark.log_size, root)
+      prove now.keeps_group(earlier, root)
+    }
+
     kept_group_agrees(now, earlier, key)
   }
 
-  @groups.changed_by(@log[mark.first_change(@waypoints)..])
+  @groups.changed_by(@log[first..])
 }
 
 // Restores the keys, groups and values to what they were at the checkpoint. It stays open, so that
@@ -426,6 +449,10 @@ pub fn DisjointSets.roll_back(edit self, checkpoint: Checkpoint<K, V>) fails Sta
   claim if succeeds { identical(some(@state()), (old self).saved(checkpoint)) }
   claim if succeeds { identical(@log, (old self).log_before(checkpoint)) }
   claim if succeeds {
+    identical(@waypoints, (old self).waypoints_before(checkpoint))
+  }
+
+  claim if succeeds {
     every other: Checkpoint<K, V> {
       @is_open(other) == ((old self).is_open(other) and other.id <= checkpoint.id)
     }
@@ -433,7 +460,7 @@ pub fn DisjointSets.roll_back(edit self, checkpoint: Checkpoint<K, V>) fails Sta
 
   // It undoes each change since the checkpoint once, and does no other undoing.
   claim if succeeds {
-    Groups.undo.calls.size == old @log.size - (old @marks)[checkpoint.depth].log_size
+    Groups.undo.calls.size == (old self).changes(checkpoint).size
   }
 
   if not @is_open(checkpoint) { fail StaleCheckpoint {} }
@@ -443,6 +470,8 @@ pub fn DisjointSets.roll_back(edit self, checkpoint: Checkpoint<K, V>) fails Sta
   while @log.size > mark.log_size {
     invariant mark.log_size <= @log.size <= old @log.size
       and identical(@past, (old @past)[..@log.size])
+    invariant identical(@log, (old @log)[..@log.size])
+    invariant Groups.undo.calls.size == old @log.size - @log.size
 
     // Each undo leads back to the state that the groups had when the log was this long.
     invariant identical(@groups.state(), state_at(old @past, (old self).state(), @log.size))
@@ -470,6 +499,10 @@ pub fn DisjointSets.release(edit self, checkpoint: Checkpoint<K, V>) fails Stale
     every other: Checkpoint<K, V> {
       @is_open(other) == ((old self).is_open(other) and other.id < checkpoint.id)
     }
+  }
+
+  claim every outer: Checkpoint<K, V> {
+    if @is_open(outer) { @changes(outer) == (old self).changes(outer) }
   }
 
   if not @is_open(checkpoint) { fail StaleCheckpoint {} }
@@ -534,7 +567,7 @@ pub fn DisjointSets.attempt<K, V, R, E>(
           and identical(result, outcome)
           and identical(@state(), left.state())
           and every outer: Checkpoint<K, V> {
-            if @is_open(outer) { @changed_nodes(outer) == left.changed_nodes(outer) }
+            if @is_open(outer) { @changes(outer) == left.changes(outer) }
           }
       } else {
         fails LostCheckpoint and identical(self, left)
@@ -593,11 +626,20 @@ internal spec fn DisjointSets.has_given(self, checkpoint: Checkpoint<K, V>) -> B
 
 // Whether anything is kept for rolling back. If not, the sets hold just one value for each group.
 internal spec fn DisjointSets.has_history(self) -> Bool {
-  not (@marks.is_empty() and @log.is_empty())
+  not (@marks.is_empty() and @log.is_empty() and @waypoints.is_empty())
 }
 
 internal spec fn DisjointSets.has_history_of(self, other: DisjointSets<K, V>) -> Bool {
-  @marks == other.marks and identical(@log, other.log)
+  @marks == other.marks and identical(@log, other.log) and identical(@waypoints, other.waypoints)
+}
+
+internal spec fn DisjointSets.log_size(self) -> Int { @log.size }
+
+// The same, leaving out a run of this key's group that's still going on.
+internal spec fn DisjointSets.log_size_without_run(self, key: K) -> Int {
+  @log.size - Int(
+    @log.last() is some(latest) and @state().root(key) is some(root) and latest.is_update_of(root)
+  )
 }
 
 // Whether any open checkpoint has this stamp.
@@ -615,16 +657,21 @@ internal spec fn DisjointSets.keeps_checkpoints_of(self, earlier: DisjointSets<K
         earlier.is_open(checkpoint)
           and identical(@saved(checkpoint), earlier.saved(checkpoint))
           and identical(@log_before(checkpoint), earlier.log_before(checkpoint))
+          and identical(@waypoints_before(checkpoint), earlier.waypoints_before(checkpoint))
       }
     }
 }
 
 // The groups that rolling back to a checkpoint would restore, or none if it's stale.
 internal spec fn DisjointSets.saved(self, checkpoint: Checkpoint<K, V>) -> State<K, V>? {
-  if @is_open(checkpoint) {
-    state_at(@past, @state(), @marks[checkpoint.depth].log_size)
+  if @is_open(checkpoint) { @state_at_mark(@marks[checkpoint.depth]) } else { none }
+}
+
+spec fn DisjointSets.state_at_mark(self, mark: Mark) -> State<K, V> {
+  if mark.splits_run(@waypoints) {
+    @waypoints[mark.waypoint_count].earlier
   } else {
-    none
+    state_at(@past, @state(), mark.log_size)
   }
 }
 
@@ -634,11 +681,49 @@ spec fn DisjointSets.log_before(self, checkpoint: Checkpoint<K, V>) -> [Change<V
   @log[..@marks[checkpoint.depth].log_size]
 }
 
-// A node for each change since the checkpoint that hasn't been undone, oldest first.
-// `count_a_step`, in proved.stet, says what each call does to these.
-internal spec fn DisjointSets.changed_nodes(self, checkpoint: Checkpoint<K, V>) -> [u32] {
+// The waypoints that rolling back to a checkpoint would leave.
+spec fn DisjointSets.waypoints_before(self, checkpoint: Checkpoint<K, V>) -> [Waypoint<K, V>] {
   if not @is_open(checkpoint) { return [] }
-  @log[@marks[checkpoint.depth].log_size..].map(change => change.node())
+  @waypoints[..@marks[checkpoint.depth].waypoint_count]
+}
+
+// A node of the group that a change was made in, and whether it's an update or a run of them.
+internal data Counted { node: u32, is_update: Bool }
+
+// The changes since the checkpoint that haven't been undone, oldest first. `count_a_step`, in
+// proved.stet, says what each call does to these.
+internal spec fn DisjointSets.changes(self, checkpoint: Checkpoint<K, V>) -> [Counted] {
+  if not @is_open(checkpoint) { return [] }
+  @log[@marks[checkpoint.depth].first_change(@waypoints)..].map(change => Counted {
+    node: change.node(),
+    is_update: change is :updated(_, _),
+  })
+}
+
+// Whether undoing the waypoint's update leads from the end of its run back to `earlier`.
+spec fn Waypoint.is_in_history(
+  self,
+  past: [State<K, V>],
+  log: [Change<V>],
+  now: State<K, V>,
+) -> Bool {
+  0 < @log_size <= log.size
+    and @update is :updated(root, _)
+    and log[@log_size - 1].is_update_of(root)
+    and state_at(past, now, @log_size).follows(@earlier, @update)
+}
+
+// Whether the marks and the waypoints agree on which came first.
+spec fn are_in_step<K: Key + Copy, V: Owned>(marks: [Mark], waypoints: [Waypoint<K, V>]) -> Bool {
+  every mark in marks {
+    mark.waypoint_count <= waypoints.size and every at, waypoint in waypoints {
+      if at < mark.waypoint_count {
+        waypoint.log_size <= mark.log_size
+      } else {
+        waypoint.log_size >= mark.log_size
+      }
+    }
+  }
 }
 
 // The groups as they were when the log had this size.

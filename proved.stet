@@ -1,6 +1,6 @@
 // Laws about several calls, in terms of what a user can see. This file is only here for its proofs,
 // and the package's users can't import it.
-import ./disjoint { Checkpoint, DisjointSets, LostCheckpoint, MissingKey, StaleCheckpoint }
+import ./disjoint { Checkpoint, Counted, DisjointSets, LostCheckpoint, MissingKey, StaleCheckpoint }
 import ./forest { without_repeats }
 import ./groups { State }
 import ./order  // This has a release prove the law about the order of unions too.
@@ -123,6 +123,7 @@ pub fn change_and_roll_back(edit sets: Sets, jobs: [Job]) {
   claim every outer: Point {
     if succeeds and (old sets).is_open(outer) {
       sets.changed_since(outer) == (old sets).changed_since(outer)
+        and sets.changes(outer) == (old sets).changes(outer)
     }
   }
 
@@ -132,29 +133,64 @@ pub fn change_and_roll_back(edit sets: Sets, jobs: [Job]) {
 }
 
 // These are the changes that `changed_since` counts. An add, a union that joins two groups and an
-// update each count once, for their key's group, until a rollback takes them back.
+// run of updates each count once, for their key's group, until a rollback takes them back.
 pub fn count_a_step(edit sets: Sets, point: Point, step: Step) {
   spec was = old sets
-  spec before = was.changed_nodes(point)
+  spec before = was.changes(point)
 
   claim if was.is_open(point) and step is :add(key, _) {
-    sets.changed_nodes(point) == before + change_at(sets, key, not was.has(key))
+    sets.changes(point) == before + change_at(sets, key, step, not was.has(key))
   }
 
   claim if was.is_open(point) and step is :union(key, _) | :update(key, _) {
-    sets.changed_nodes(point) == before + change_at(sets, key, difference returned _)
+    sets.changes(point) == followed_by(before, change_at(sets, key, step, difference returned _))
   }
 
   claim if sets.is_open(point) and step is :roll_back(inner) {
-    before == sets.changed_nodes(point) + was.changed_nodes(inner)
+    before == followed_by(sets.changes(point), was.changes(inner))
   }
 
   // A checkpoint that the step opens starts with no changes.
   claim if sets.is_open(point) and step is :checkpoint | :release(_) {
-    sets.changed_nodes(point) == before
+    sets.changes(point) == before
   }
 
   take_step(edit sets, step)
+}
+
+// However long a drag is, it adds at most one change to the log. Each step is made directly, or
+// else in an attempt that ends in any way.
+pub fn drag(edit sets: Sets, key: Text, steps: [(Step, Ending?)]) {
+  spec was = old sets
+  spec is_one_run = every (step, _) in steps { stays_in_run(step, was.state(), key) }
+
+  claim if is_one_run { sets.log_size() <= was.log_size() + 1 }
+
+  for (step, attempt_ending) in steps {
+    invariant if is_one_run { is_same_drag(sets, was, key) }
+
+    if attempt_ending is some(ending) {
+      _ = attempt_drag_step(edit sets, key, step, ending) catch _ {}
+    } else {
+      take_drag_step(edit sets, key, step)
+    }
+  }
+}
+
+fn take_drag_step(edit sets: Sets, key: Text, step: Step) {
+  claim if stays_in_run(step, (old sets).state(), key) { is_same_drag(sets, old sets, key) }
+  claim sets.keeps_checkpoints_of(old sets)
+
+  take_step(edit sets, step)
+}
+
+fn attempt_drag_step(edit sets: Sets, key: Text, step: Step, ending: Ending) -> Int {
+  claim if stays_in_run(step, (old sets).state(), key) { is_same_drag(sets, old sets, key) }
+
+  sets.attempt((edit trial) => {
+    take_drag_step(edit trial, key, step)
+    end_with(ending)
+  })
 }
 
 // A stale checkpoint never opens again.
@@ -244,7 +280,7 @@ pub fn attempt_jobs(edit sets: Sets, jobs: [Job], ending: Ending) -> Int {
   claim if fails and not fails LostCheckpoint(_) { identical(sets.state(), (old sets).state()) }
   claim if fails and not fails LostCheckpoint(_) { sets.has_history_of(old sets) }
   claim if fails and not fails LostCheckpoint(_) {
-    every point: Point { sets.changed_nodes(point) == (old sets).changed_nodes(point) }
+    every point: Point { sets.changes(point) == (old sets).changes(point) }
   }
 
   // Unless it's lost, it ends as its work did, except that it turns a LostCheckpoint into a
@@ -326,8 +362,19 @@ pub proof fn groups_have_each_key_once(sets: Sets, key: Text) {
   }
 }
 
-spec fn change_at(sets: Sets, key: Text, does_count: Bool) -> [u32] {
-  if does_count and sets.state().root(key) is some(root) { [root] } else { [] }
+spec fn change_at(sets: Sets, key: Text, step: Step, does_count: Bool) -> [Counted] {
+  if does_count and sets.state().root(key) is some(node) {
+    [Counted { node, is_update: step is :update(_, _) }]
+  } else {
+    []
+  }
+}
+
+// Updates of one group that meet where the lists do are a run, which counts in the first one's
+// place.
+spec fn followed_by(earlier: [Counted], later: [Counted]) -> [Counted] {
+  is_run = earlier.last() is some(last) and last.is_update and later.first() == last
+  if is_run { earlier + later[1..] } else { earlier + later }
 }
 
 spec fn is_stale(sets: Sets, point: Point) -> Bool {
@@ -342,6 +389,25 @@ spec fn leaves_alone(step: Step, state: State<Text, Int>, key: Text) -> Bool {
       not state.is_with_either(key, first, second) or state.are_together(first, second)
     :roll_back(_) => false
   }
+}
+
+// Whether the step is an update of this key's group, or else one that doesn't end a run.
+spec fn stays_in_run(step: Step, state: State<Text, Int>, key: Text) -> Bool {
+  match step {
+    :update(other, _) => state.are_together(key, other) or not state.has(other)
+    :add(other, _) => state.has(other)
+    :union(first, second) =>
+      state.are_together(first, second) or not (state.has(first) and state.has(second))
+    :checkpoint | :release(_) | :release_all => true
+    :roll_back(_) => false
+  }
+}
+
+// Whether the groups are the same, and the log has grown by at most a run of this key's group.
+spec fn is_same_drag(sets: Sets, earlier: Sets, key: Text) -> Bool {
+  identical(sets.state().keys, earlier.state().keys)
+    and identical(sets.state().forest, earlier.state().forest)
+    and sets.log_size_without_run(key) <= earlier.log_size_without_run(key)
 }
 
 spec fn no_pair_crosses(pairs: [(Text, Text)], side: Set<Text>) -> Bool {
