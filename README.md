@@ -59,11 +59,17 @@ A lookup, an update or a union hashes its keys and follows at most log2(group si
 
 `members` takes n log n time for a group of n keys, however many other keys there are. `groups` costs a lookup for each key, and `changed_since` one for each change that counts.
 
-While a checkpoint is open, each union keeps the two values that it replaced, and each update keeps one, so release checkpoints that you've finished with. The package never copies a value, but `merge` and `change` only read their arguments, so hold large parts that the new value shares in a `Frozen`. Like a Set, the sets hold at most 2^32 - 1 keys.
+While a checkpoint is open, each union keeps the two values that it replaced, and each update or run of updates keeps one, so release checkpoints that you've finished with. The package never copies a value, but `merge` and `change` only read their arguments, so hold large parts that the new value shares in a `Frozen`. Like a Set, the sets hold at most 2^32 - 1 keys.
 
+### A run of updates
+A run is two or more updates of one group in a row, through any of its keys, as when a slider is dragged. An add, a union that joins two groups or an update of another group ends it, unless that's undone. Nothing else does, so you can read the sets between the steps, or make each step in an attempt.
+
+A run keeps only the value from before its first update, and drops each later one as soon as the next update replaces it. If you open a checkpoint in the middle of a run, the run also keeps the value that the group had there, until that checkpoint is stale or you roll back to it. For `changed_since` and a rollback, a run costs as much as one change, and it's listed in the place of its first update. Updates that go back and forth between two groups each keep a value.
+
+### Copies and timings
 A copy that you make inside an attempt has that attempt's checkpoint, which never closes by itself, so the copy goes on keeping replaced values. To stop that, call `release_all` on the copy.
 
-test/scale.stet prints timings. With a million Int keys, one machine took about 50 ns for a union, 120 ns for a random lookup in the deepest possible tree, and 10 ns to undo a union. It took 400 ns to join two groups of four, update them, list the change and its members, and roll back.
+test/scale.stet prints timings. With a million Int keys, one machine took about 50 ns for a union, 120 ns for a random lookup in the deepest possible tree, and 10 ns to undo a union. It took 400 ns to join two groups of four, update them, list the change and its members, and roll back. test/long_drag.stet took about 50 ns for each of a million updates in a run, with its `changed_since`.
 
 ## What's proved
 Groups and values:
@@ -79,7 +85,7 @@ Lists:
 - `members` gives exactly the keys that are together with yours, each once, in the order they were added.
 - `groups` gives each group's representative once, in the order of their earliest keys. Each key is among the members of just one of them.
 - `changed_since` is refused exactly when its checkpoint is stale. Otherwise it gives each changed group's present representative once, in the order of their earliest changes.
-- An add, a union that joined two groups and an update each count as a change, until a rollback or a failed attempt undoes it. A call that failed and a union of keys that were together don't count. An inner checkpoint, its release and an attempt's success lose no change.
+- An add, a union that joined two groups and an update each count as a change, except that a run counts once, in the place of its first update. They count until a rollback or a failed attempt undoes it. A call that failed and a union of keys that were together don't count. An inner checkpoint, its release and an attempt's success lose no change.
 - A group that `changed_since` leaves out has just the keys and the value that it had at the checkpoint.
 
 Checkpoints and attempts:
@@ -94,6 +100,7 @@ Checkpoints and attempts:
 Costs:
 - For each key that they're given, `union`, `update`, `are_together`, `value`, `group_size`, `representative` and `members` read at most log2(group size) + 1 links on the way to its root, counting the root's link to itself. `groups` reads at most log2(number of keys) + 1 for each key, and `changed_since` as many for each change. No other call reads any, apart from what your closures do.
 - A rollback undoes each change since the checkpoint once.
+- However long a run is, it adds at most one change to those that are kept for rolling back. That holds with refused calls, unions of keys that are together, checkpoints and releases among its steps, and with any step in an attempt of its own, however that ends. Each other value that's kept from a run belongs to a different open checkpoint that's in the middle of it.
 
 ### Where the proofs stop
 They're checked for Int and Text keys with Int values, and the laws about several calls for Text keys. Those laws are in proved.stet and order.stet. How often `merge` and `change` are called, and which calls count as changes, are proved with one of each, which can fail. The proofs are about calls that return, so they don't rule out a panic.
@@ -106,6 +113,7 @@ The laws about checkpoints cover the calls in the table. They don't cover assign
 - That unrelated sets, or an earlier copy that you've gone back to, refuse a checkpoint.
 - That `release_all` on a copy leaves the original alone, and that the memory really is freed. test/best_answer.stet measures it.
 - That the memory of an updated value really is freed when no checkpoint is open. test/many_updates.stet measures it.
+- That a run's dropped values really are freed, and that each step takes no longer as it goes on. test/long_drag.stet measures the memory, and takes a million steps, which wouldn't finish if they slowed down.
 - The time that hashing, undoing, gathering and sorting `members`, and all else but following links take. test/scale.stet makes each call on a million keys, where one that took linear time wouldn't finish.
 
 tests/model.tests compares the package with a slow model on random steps, which include nested attempts, and copying and swapping the sets.

@@ -243,6 +243,9 @@ pub fn DisjointSets.union<K, V, E>(
 // Replaces the value of the key's group. `change` gets the present value and returns the new one.
 // It can refuse the update by failing, and then nothing changes.
 //
+// Updates of one group in a row are a single change. It keeps the value from before them, and the
+// one that the group had at any open checkpoint between them.
+//
 // `change` lists MissingKey so that a caller's `catch` still compiles if it updates other sets.
 pub fn DisjointSets.update<K, V, E>(edit self, key: K, change: fn(V) -> V fails MissingKey | E)
     fails MissingKey | E {
