@@ -64,7 +64,7 @@ While a checkpoint is open, each union keeps the two values that it replaced, an
 ### A run of updates
 A run is two or more updates of one group in a row, through any of its keys, as when a slider is dragged. An add, a union that joins two groups or an update of another group ends it, unless that's undone. Nothing else does, so you can read the sets between the steps, or make each step in an attempt.
 
-A run keeps only the value from before its first update, and drops each later one as soon as the next update replaces it. If you open a checkpoint in the middle of a run, the run also keeps the value that the group had there, until that checkpoint is stale or you roll back to it. For `changed_since` and a rollback, a run costs as much as one change, and it's listed in the place of its first update. Updates that go back and forth between two groups each keep a value.
+A run keeps only the value from before its first update, and drops each later one as soon as the next update replaces it. If you open a checkpoint in the middle of a run, the run also keeps the value that the group had there, until that checkpoint is stale. Rolling back to it leaves it open, so if you open one at each step, release it too. For `changed_since` and a rollback, a run costs as much as one change, and it's listed in the place of its first update. Updates that go back and forth between two groups each keep a value.
 
 ### Copies and timings
 A copy that you make inside an attempt has that attempt's checkpoint, which never closes by itself, so the copy goes on keeping replaced values. To stop that, call `release_all` on the copy.
@@ -85,7 +85,7 @@ Lists:
 - `members` gives exactly the keys that are together with yours, each once, in the order they were added.
 - `groups` gives each group's representative once, in the order of their earliest keys. Each key is among the members of just one of them.
 - `changed_since` is refused exactly when its checkpoint is stale. Otherwise it gives each changed group's present representative once, in the order of their earliest changes.
-- An add, a union that joined two groups and an update each count as a change, except that a run counts once, in the place of its first update. They count until a rollback or a failed attempt undoes it. A call that failed and a union of keys that were together don't count. An inner checkpoint, its release and an attempt's success lose no change.
+- An add, a union that joined two groups and an update each count as a change until they're undone. A run counts once, in the place of its first update. A call that failed and a union of keys that were together don't count. The changes inside an inner checkpoint still count after it's released, and so do those of an attempt that succeeded.
 - A group that `changed_since` leaves out has just the keys and the value that it had at the checkpoint.
 
 Checkpoints and attempts:
@@ -94,23 +94,23 @@ Checkpoints and attempts:
 - A rollback or a release is refused exactly when its checkpoint is stale. Each makes just the checkpoints stale that the table says, and no call opens a stale one again.
 - `attempt` fails with `LostCheckpoint` exactly when its own checkpoint isn't open at the end of the closure. The sets then stay as the closure left them.
 - Otherwise, an attempt whose closure succeeds keeps its changes and returns its result. One whose closure fails is undone, and fails with the same type of failure, or with `StaleCheckpoint` in place of `LostCheckpoint`. Either way, the checkpoints that are open afterward are just those that were before. That holds however deeply attempts are nested.
-- Even if the closure assigns other sets, any failure but `LostCheckpoint` means that your own are back as they were, provided that the random stamps differ.
+- Even if the closure puts other sets in place of yours, any failure but `LostCheckpoint` means that yours are back as they were, provided that the random stamps differ.
 - A copy has the checkpoints that were open. If it and the original then each open one, the other refuses it, provided that the two random stamps differ.
 
 Costs:
 - For each key that they're given, `union`, `update`, `are_together`, `value`, `group_size`, `representative` and `members` read at most log2(group size) + 1 links on the way to its root, counting the root's link to itself. `groups` reads at most log2(number of keys) + 1 for each key, and `changed_since` as many for each change. No other call reads any, apart from what your closures do.
 - A rollback undoes each change since the checkpoint once.
-- However long a run is, it adds at most one change to those that are kept for rolling back. That holds with refused calls, unions of keys that are together, checkpoints and releases among its steps, and with any step in an attempt of its own, however that ends. Each other value that's kept from a run belongs to a different open checkpoint that's in the middle of it.
+- However long a run is, it keeps at most the value from before it, and one more for each checkpoint that was opened during it and is still open. Between its updates there may be refused calls, unions of keys that are together, checkpoints and releases. Each of those calls and updates may be in an attempt of its own, whether that succeeds or fails.
 
 ### Where the proofs stop
-They're checked for Int and Text keys with Int values, and the laws about several calls for Text keys. Those laws are in proved.stet and order.stet. How often `merge` and `change` are called, and which calls count as changes, are proved with one of each, which can fail. The proofs are about calls that return, so they don't rule out a panic.
+They're checked for Int and Text keys with Int values, and the laws about several calls for Text keys. Those laws are in proved.stet and order.stet. How often `merge` and `change` are called, and which calls count as changes, are proved for one sample function, a subtraction that can fail. The proofs are about calls that return, so they don't rule out a panic.
 
-The laws about checkpoints cover the calls in the table. They don't cover assigning other sets to your variable, except where they say so. Nor do those about `LostCheckpoint` cover one that's hidden in a generic function's `E`, as described above.
+The laws about checkpoints cover the calls in the table. They don't cover assigning other sets to your variable, except where they say so. If you go back to a copy, the checkpoints that are open in it work again, even those that you've since released in the original. The laws also leave out a `LostCheckpoint` that's hidden in a generic function's `E`, as described above.
 
 ## What's only tested
 - Other types of key and value.
 - That `attempt` calls its closure just once, and passes on the very failure that it gave.
-- That unrelated sets, or an earlier copy that you've gone back to, refuse a checkpoint.
+- That a checkpoint is refused by unrelated sets, and by a copy from before it was opened that you've gone back to.
 - That `release_all` on a copy leaves the original alone, and that the memory really is freed. test/best_answer.stet measures it.
 - That the memory of an updated value really is freed when no checkpoint is open. test/many_updates.stet measures it.
 - That a run's dropped values really are freed, and that each step takes no longer as it goes on. test/long_drag.stet measures the memory, and takes a million steps, which wouldn't finish if they slowed down.
