@@ -15,7 +15,8 @@
 4. A stale checkpoint is refused, and never becomes usable again.
 5. A call that's refused, a merge or an update that fails, and a union of keys that are already
    together change nothing.
-6. A lookup takes logarithmic time, and a rollback costs only as much as the changes that it undoes.
+6. A lookup takes logarithmic time, and a rollback costs only as much as the changes that it undoes,
+   amortized, however often I add and undo.
 7. After `release_all`, my groups are as they were, no earlier checkpoint ever works on those sets
    again, and they hold no replaced value.
 8. If `attempt` fails with anything but `LostCheckpoint`, my keys, groups and values are exactly as
@@ -33,6 +34,7 @@
     that it goes on. It keeps the value from before it, and at most one for each checkpoint that was
     opened during it and is still open. For the costs in rules 6 and 13, it's one change.
 15. Each update in a run is given the value that the one before it left.
+16. What a copy costs doesn't grow with the number of keys that were added and then undone.
 
 ## Other rules
 - An add, a union or an update that has been undone no longer ends a run.

@@ -67,6 +67,8 @@ A run is two or more updates of one group in a row, through any of its keys, as 
 A run keeps only the value from before its first update, and drops each later one as soon as the next update replaces it. If you open a checkpoint in the middle of a run, the run also keeps the value that the group had there, until that checkpoint is stale. Rolling back to it leaves it open, so if you open one at each step, release it too. For `changed_since` and a rollback, a run costs as much as one change, and it's listed in the place of its first update. Updates that go back and forth between two groups each keep a value.
 
 ### Copies and timings
+A copy takes time and memory in proportion to what the sets hold now: their keys, their values, and what their open checkpoints keep. However many keys were added and then undone, it takes at most about twice the memory that it would have without them. For that, a rollback shrinks the hash table once more than half of its keys have gone, so `roll_back` may allocate. The sets that were rolled back keep the rest of their room for later adds, and a copy doesn't get it.
+
 A copy that you make inside an attempt has that attempt's checkpoint, which never closes by itself, so the copy goes on keeping replaced values. To stop that, call `release_all` on the copy.
 
 test/scale.stet prints timings. With a million Int keys, one machine took about 50 ns for a union, 120 ns for a random lookup in the deepest possible tree, and 10 ns to undo a union. It took 400 ns to join two groups of four, update them, list the change and its members, and roll back. test/long_drag.stet took about 50 ns for each of a million updates in a run, with its `changed_since`.
@@ -114,6 +116,7 @@ The laws about checkpoints cover the calls in the table. They don't cover assign
 - That `release_all` on a copy leaves the original alone, and that the memory really is freed. test/best_answer.stet measures it.
 - That the memory of an updated value really is freed when no checkpoint is open. test/many_updates.stet measures it.
 - That a run's dropped values really are freed, and that each step takes no longer as it goes on. test/long_drag.stet measures the memory, and takes a million steps, which wouldn't finish if they slowed down.
+- What a copy costs, and that adding and undoing stay cheap as the table shrinks and grows. tests/copies.tests counts a copy's bytes after random steps, and test/cheap_copies.stet times both with a million keys.
 - The time that hashing, undoing, gathering and sorting `members`, and all else but following links take. test/scale.stet makes each call on a million keys, where one that took linear time wouldn't finish.
 
 tests/model.tests compares the package with a slow model on random steps, which include nested attempts, and copying and swapping the sets.

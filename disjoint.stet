@@ -490,6 +490,8 @@ pub fn DisjointSets.roll_back(edit self, checkpoint: Checkpoint<K, V>) fails Sta
     Waypoint { update, earlier, .. } = @waypoints.pop() else panic("the mark has a waypoint")
     @groups.undo(update, earlier)
   }
+
+  @groups.shrink_if_sparse()
 }
 
 // Keeps the changes since the checkpoint, and makes it and those inside it stale. Rolling back to

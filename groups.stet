@@ -3,12 +3,17 @@
 import ./forest { Forest, Link, lists_tree, log2, relinked, without_repeats }
 import ./node { Node }
 
+// A hash table for this few keys is cheap to copy, so it isn't worth shrinking.
+const small_table = 16
+
 // A key's position in `keys` is its node in `forest` and its index in `values`. A group is known by
 // its root node, and only a root has a value.
 pub type Groups<K: Key + Copy, V: Owned> {
   pub readonly keys: Set<K>,
   pub readonly forest: Forest,
   values: List<V?>,
+  // The most keys that there have been since the hash table last shrank. That decides its size.
+  peak_key_count: Size,
 }
   claim @forest.roots.size == @keys.size and @values.size == @keys.size
   claim every node, value in @values { (value is not none) == @forest.is_root(node) }
@@ -27,7 +32,9 @@ pub fn Change.node(self) -> u32 {
 
 pub fn Change.is_update_of(self, root: u32) -> Bool { self is :updated(node, _) and node == root }
 
-pub fn Groups.new() -> Groups<K, V> { Groups { keys: Set(), forest: Forest.new(), values: [] } }
+pub fn Groups.new() -> Groups<K, V> {
+  Groups { keys: Set(), forest: Forest.new(), values: [], peak_key_count: 0 }
+}
 
 pub fn Groups.root(self, key: K) -> u32? {
   claim result == @state().root(key)
@@ -126,6 +133,7 @@ pub fn Groups.add(edit self, take key: K, take value: V) -> Bool {
   if not @keys.put(key) { return false }
   @forest.push()
   @values.push(value)
+  @peak_key_count = max(@peak_key_count, @keys.size)
   true
 }
 
@@ -178,6 +186,18 @@ pub fn Groups.undo(edit self, take change: Change<V>, earlier: ProofOnly<State<K
       @values[link.parent] = parent_value
     }
     :updated(root, value) => @values[root] = value
+  }
+}
+
+// Shrinks the hash table if more than half of its keys have gone. A copy of a List leaves out the
+// spare room, but a copy of a Set gets the whole table. Waiting for half means that the adds that
+// were undone pay for shrinking it, and for growing it again.
+pub fn Groups.shrink_if_sparse(edit self) {
+  claim identical(@state(), (old self).state())
+
+  if @peak_key_count > max(2 * @keys.size, small_table) {
+    @keys.shrink_to_fit()
+    @peak_key_count = @keys.size
   }
 }
 

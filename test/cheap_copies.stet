@@ -1,5 +1,6 @@
 // Checks that a copy doesn't pay for a million keys that were added and then undone. If it did, the
-// copies that are kept would take gigabytes, and the others would take minutes.
+// copies that are kept would take gigabytes, and the others would take minutes. It also checks
+// that adding and undoing stay cheap, however often the sets grow and shrink.
 import disjoint { Checkpoint, DisjointSets }
 import unix
 
@@ -19,7 +20,8 @@ fn usage() -> (Int, Int) {
   ((user + system) / 1000, peak)
 }
 
-// Makes some copies, and fails if that took a second or more than a few megabytes.
+// Makes some copies, and fails if that took a second, or raised the peak by a few megabytes. The
+// import's own peak can hide a smaller waste, so tests/copies.tests counts a copy's bytes.
 fn measured<E>(name: Str, make_copies: fn() fails E) {
   (start_ms, start_peak) = usage()
   make_copies()
@@ -86,13 +88,68 @@ fn keep_copies(edit sets: Sets) {
 }
 
 fn replace_copies(edit sets: Sets) {
-  var latest = Sets.new()
-  for _ in 0..200_000 {
+  var latest = copy sets
+  for at in 0..200_000 {
     sets.update(0, value => value + 1)
+
+    // Reading each copy keeps the compiler from leaving it out.
+    if latest.value(0) != at + 1 { fail WrongAnswer {} }
     latest = copy sets
   }
 
   if latest.value(0) != 200_001 { fail WrongAnswer {} }
+}
+
+fn plus(first: Int, second: Int) -> Int { first + second }
+
+fn undo_inside_another_checkpoint() {
+  var sets = Sets.new()
+  add_keys(edit sets, 3)
+  outer = sets.checkpoint()
+  sets.add(9_000_000, 1)
+  sets.union(9_000_000, 2, plus)
+
+  inner = sets.checkpoint()
+  for key in 3..import_end { sets.add(key, 1) }
+  for key in 3..import_end { sets.union(key, 0, plus) }
+  sets.roll_back(inner)
+
+  var duplicate = copy sets
+  if not has_one_join(sets, outer) or not has_one_join(duplicate, outer) { fail WrongAnswer {} }
+  duplicate.add(3, 1)
+  duplicate.roll_back(outer)
+  if duplicate.groups() != [0, 1, 2] { fail WrongAnswer {} }
+}
+
+fn has_one_join(sets: Sets, since: Checkpoint<Int, Int>) -> Bool {
+  sets.key_count() == 4
+    and sets.group_count() == 3
+    and sets.group_size(0) == 1
+    and sets.value(0) == 1
+    and sets.members(2) is some([2, 9_000_000])
+    and sets.changed_since(since) is [changed]
+    and sets.representative(2) == changed
+}
+
+// Adds four million keys, and rolls back after each batch. If each rollback rebuilt the table of a
+// million keys, this wouldn't finish.
+fn add_and_undo(key_count: Int, batch: Int) {
+  var sets = Sets.new()
+  add_keys(edit sets, key_count)
+  start = sets.checkpoint()
+
+  (start_ms, _) = usage()
+  for first in key_count..key_count + 4_000_000 by batch {
+    for key in first..first + batch { sets.add(key, 1) }
+    sets.roll_back(start)
+  }
+
+  took = usage().0 - start_ms
+  Console.print("{key_count} keys, and batches of {batch}: {took} ms")
+  if sets.key_count() != key_count { fail WrongAnswer {} }
+
+  // It should take under a second. The rest is for a slower machine.
+  if took > 3000 { fail TooSlow {} }
 }
 
 fn main() {
@@ -101,5 +158,10 @@ fn main() {
     measured("{undoing}, kept", () => keep_copies(edit sets))
     sets = three_keys_after(undoing)
     measured("{undoing}, replaced", () => replace_copies(edit sets))
+  }
+
+  undo_inside_another_checkpoint()
+  for key_count in [0, 3, (1 << 20) - 1, 1 << 20] {
+    for batch in [1, 10, 1000, 1_000_000] { add_and_undo(key_count, batch) }
   }
 }
