@@ -277,7 +277,7 @@ pub spec fn Forest.follows_link(self, earlier: Forest, link: Link) -> Bool {
     and @next == linked_rings(earlier.next, link)
     and @roots == relinked(earlier.roots, link)
     and every i, was in earlier.nodes {
-      @nodes[i].parent() == (if i == link.child { link.parent } else { was.parent() })
+      @nodes[i].above() == (if i == link.child { link.parent } else { was.above() })
         and @nodes[i].size
           == was.size + (if i == link.parent { earlier.nodes[link.child].size } else { 0 })
     }

@@ -1,4 +1,8 @@
 // The keys, their groups and each group's value, as they are at one moment.
+//
+// A user's `must not panic` can't rest on a `proved require` that only assumes that its calls
+// return. So those here and in forest.stet don't call `state`, which lists the keys, and inside an
+// `every` they call no ordinary function, not even a Set's `size`. test/user_releases.sh checks it.
 
 import ./forest { Forest, Link, lists_tree, log2, relinked, without_repeats }
 import ./node { Node }
@@ -31,6 +35,14 @@ pub fn Change.node(self) -> u32 {
 }
 
 pub fn Change.is_update_of(self, root: u32) -> Bool { self is :updated(node, _) and node == root }
+
+// Whether it was made at one of the first `node_count` nodes.
+spec fn Change.is_among(self, node_count: Int) -> Bool {
+  match self {
+    :added(node) | :updated(node, _) => node < node_count
+    :joined(link, _, _) => link.parent < node_count
+  }
+}
 
 pub fn Groups.new() -> Groups<K, V> {
   Groups { keys: Set(), forest: Forest.new(), values: [], peak_key_count: 0 }
@@ -89,7 +101,7 @@ pub fn Groups.representatives(self) -> List<K> {
 // Returns the representatives of the groups that these changes are in now, in the order of each
 // group's first change.
 pub fn Groups.changed_by(self, changes: [Change<V>]) -> List<K> {
-  proved require every change in changes { change.node() < @keys.size }
+  proved require every change in changes { change.is_among(@forest.roots.size) }
   spec nodes = changes.map(change => change.node())
 
   claim identical(result, @state().groups_of(nodes)) and result.all_distinct(key => key)
@@ -108,7 +120,7 @@ pub fn Groups.changed_by(self, changes: [Change<V>]) -> List<K> {
 }
 
 fn Groups.keys_of(self, nodes: [u32]) -> List<K> {
-  proved require every node in nodes { node < @keys.size }
+  proved require every node in nodes { node < @forest.roots.size }
   claim identical(result, @state().keys_of(nodes))
   claim if nodes.all_distinct(node => node) { result.all_distinct(key => key) }
 
@@ -163,14 +175,21 @@ pub fn Groups.set_value(edit self, root: u32, take value: V) -> Change<V> {
 
 // Returns the value that a root had.
 fn replace_value<V: Owned>(edit values: List<V?>, root: u32, take value: V?) -> V {
+  proved require root < values.size and values[root] is not none
+
   edit slot = values.get(root) else panic("each node has a place in values")
   replace(edit slot, value) else panic("a root has a value")
 }
 
 // Undoes the latest change that hasn't been undone yet.
 pub fn Groups.undo(edit self, take change: Change<V>, earlier: ProofOnly<State<K, V>>) {
-  proved require @state().follows(earlier, change)
-  claim identical(@state(), earlier)
+  proved require match change {
+    :added(_) => @forest.follows_push(earlier.forest)
+    :joined(link, _, _) => @forest.follows_link(earlier.forest, link)
+    :updated(root, _) => @forest.is_root(root)
+  }
+
+  claim if (old self).state().follows(earlier, change) { identical(@state(), earlier) }
 
   match take change {
     :added(_) => {

@@ -10,4 +10,7 @@ pub fn Node.alone(number: u32) -> Node { Node { parent_number: number, size: 1 }
 
 pub fn Node.parent(self) -> u32 { @parent_number }
 
+// The parent, for a `proved require`. The top of groups.stet says why that can't call `parent`.
+pub spec fn Node.above(self) -> u32 { @parent_number }
+
 pub fn Node.set_parent(edit self, parent: u32) { @parent_number = parent }
