@@ -35,6 +35,9 @@
     opened during it and is still open. For the costs in rules 6 and 13, it's one change.
 15. Each update in a run is given the value that the one before it left.
 16. What a copy costs doesn't grow with the number of keys that were added and then undone.
+17. A program that says `must not panic` can be released, if it has Int or Text keys, Int values and
+    closures that can't panic. Other programs don't have to prove that, or to allow an opt-out.
+18. A broken internal rule never becomes a failure or a default.
 
 ## Other rules
 - An add, a union or an update that has been undone no longer ends a run.

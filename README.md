@@ -54,6 +54,8 @@ If a generic function of yours hands its closure on to `attempt`, declare that c
 
 If you call `checkpoint` or `attempt` on several sets in a test that has parameters, give it `with Random = FakeRandom.new()`, from `clock`. Otherwise Stet generates the stamps, and they may be equal.
 
+Your program can say `must not panic` and make any of these calls, if it has Int or Text keys, Int values, and closures that can't panic. With other types, your release tries the same proofs. If it's refused, write `must only panic explicitly` instead.
+
 ## Costs
 A lookup, an update or a union hashes its keys and follows at most log2(group size) links for each. A checkpoint takes constant time, and a rollback takes constant time for each change that it undoes. Those times are amortized, and leave out `merge`, `change` and dropping values.
 
@@ -104,8 +106,11 @@ Costs:
 - A rollback undoes each change since the checkpoint once.
 - However long a run is, it keeps at most the value from before it, and one more for each checkpoint that was opened during it and is still open. Between its updates there may be refused calls, unions of keys that are together, checkpoints and releases. Each of those calls and updates may be in an attempt of its own, whether that succeeds or fails.
 
+Panics:
+- No call panics, unless your closure does or the sets run out of memory, as they do at the limit on keys. A release proves this for each program that says `must not panic`. test/user_releases.sh releases one that makes every call, in any order.
+
 ### Where the proofs stop
-They're checked for Int and Text keys with Int values, and the laws about several calls for Text keys. Those laws are in proved.stet and order.stet. How often `merge` and `change` are called, and which calls count as changes, are proved for one sample function, a subtraction that can fail. The proofs are about calls that return, so they don't rule out a panic.
+They're checked for Int and Text keys with Int values, and the laws about several calls for Text keys. Those laws are in proved.stet and order.stet. How often `merge` and `change` are called, and which calls count as changes, are proved for one sample function, a subtraction that can fail. Apart from the one about panics, the proofs are about calls that return.
 
 The laws about checkpoints cover the calls in the table. They don't cover assigning other sets to your variable, except where they say so. If you go back to a copy, the checkpoints that are open in it work again, even those that you've since released in the original. The laws also leave out a `LostCheckpoint` that's hidden in a generic function's `E`, as described above.
 
@@ -122,4 +127,4 @@ The laws about checkpoints cover the calls in the table. They don't cover assign
 tests/model.tests compares the package with a slow model on random steps, which include nested attempts, and copying and swapping the sets.
 
 ## What's checked at run time
-Indexes, arithmetic, the limit on keys, and that each group has a value.
+Indexes, arithmetic, the limit on keys, and that each group has a value. Those checks stay even where they're proved never to fail.

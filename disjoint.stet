@@ -1,11 +1,12 @@
 // Disjoint sets (union-find) that keep a merged value for each group, and can roll back to a
 // checkpoint.
 
-// This doesn't say `must only panic explicitly`. The indexes are only in range because of claims,
-// so each user's release would have to prove those again for its own types and merges, and some
-// can't.
+// This has no `must` line about panics. The indexes are only in range because of claims, so each
+// user's release would have to prove those again for its own types and merges, and some can't. A
+// user who wants that proof writes `must not panic` in their own program.
 pub module
 
+import ./counter { Counter }
 import ./forest { log2 }
 import ./groups { Change, Groups, State, kept_group_agrees }
 import ./node { Node }
@@ -20,12 +21,12 @@ pub type DisjointSets<K: Key + Copy, V: Owned> {
   // The values from the middle of runs that open checkpoints need, oldest first.
   waypoints: List<Waypoint<K, V>>,
   // A rollback doesn't restore this, so no id is used twice.
-  next_id: Int,
+  next_id: Counter,
   // What the groups were before each change in the log.
   past: ProofOnly<List<State<K, V>>>,
 }
   claim is_history(@past, @log, @groups.state())
-  claim every mark in @marks { mark.log_size <= @log.size and mark.id < @next_id }
+  claim every mark in @marks { mark.log_size <= @log.size and mark.id < @next_id.value() }
   claim every inner in 0..@marks.size {
     every outer in 0..inner {
       @marks[outer].log_size <= @marks[inner].log_size
@@ -62,7 +63,7 @@ pub type DisjointSets<K: Key + Copy, V: Owned> {
 
 // The id tells a checkpoint from the others of these sets. A copy of the sets goes on to use the
 // same ids, so it takes the stamp, which is random, to tell it from those of other sets.
-type Mark { id: Int, stamp: Int, log_size: Size, waypoint_count: Size }
+type Mark { id: i128, stamp: Int, log_size: Size, waypoint_count: Size }
 
 // The first update after a checkpoint that was opened in the middle of a run, which is the last of
 // the first `log_size` changes. It's kept out of the log, so that closing the checkpoint can drop
@@ -94,7 +95,7 @@ fn Mark.first_change<K: Key + Copy, V: Owned>(self, waypoints: [Waypoint<K, V>])
 //
 // It belongs to the sets that opened it, and to copies of them that are made while it's open. Other
 // sets refuse it as stale.
-pub type Checkpoint<K, V> { depth: Size, id: Int, internal stamp: Int }
+pub type Checkpoint<K, V> { depth: Size, id: i128, internal stamp: Int }
 
 pub data StaleCheckpoint {}
 
@@ -140,7 +141,7 @@ pub fn DisjointSets.new() -> DisjointSets<K, V> {
     log: [],
     marks: [],
     waypoints: [],
-    next_id: 0,
+    next_id: Counter.new(),
     past: proof_only([]),
   }
 }
@@ -379,10 +380,11 @@ pub fn DisjointSets.checkpoint(edit self) -> Checkpoint<K, V> uses Random {
   // Its stamp is a new draw from 2^63 - 1 numbers.
   claim any Random.below(count) returned drawn { count == (1 << 63) - 1 and result.stamp == drawn }
 
+  id = @next_id.value()
   stamp = Random.below(Int.max_value())
-  checkpoint = Checkpoint<K, V> { depth: @marks.size, id: @next_id, stamp }
-  @marks.push(Mark { id: @next_id, stamp, log_size: @log.size, waypoint_count: @waypoints.size })
-  @next_id += 1
+  checkpoint = Checkpoint<K, V> { depth: @marks.size, id, stamp }
+  @marks.push(Mark { id, stamp, log_size: @log.size, waypoint_count: @waypoints.size })
+  @next_id.increment()
   checkpoint
 }
 
@@ -626,7 +628,7 @@ internal spec fn DisjointSets.state(self) -> State<K, V> { @groups.state() }
 
 // Whether the checkpoint is old enough to have come from these sets.
 internal spec fn DisjointSets.has_given(self, checkpoint: Checkpoint<K, V>) -> Bool {
-  checkpoint.id < @next_id
+  checkpoint.id < @next_id.value()
 }
 
 // Whether anything is kept for rolling back. If not, the sets hold just one value for each group.
@@ -653,9 +655,9 @@ internal spec fn DisjointSets.has_stamp(self, stamp: Int) -> Bool {
 }
 
 internal spec fn DisjointSets.keeps_checkpoints_of(self, earlier: DisjointSets<K, V>) -> Bool {
-  @next_id >= earlier.next_id
+  @next_id.value() >= earlier.next_id.value()
     and (every depth, mark in @marks {
-      mark.id >= earlier.next_id or earlier.marks.get(depth) == mark
+      mark.id >= earlier.next_id.value() or earlier.marks.get(depth) == mark
     })
     and every checkpoint: Checkpoint<K, V> {
       if earlier.has_given(checkpoint) and @is_open(checkpoint) {

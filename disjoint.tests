@@ -19,7 +19,7 @@ data Everything {
   log: List<Change<Text>>,
   marks: List<Mark>,
   waypoints: List<(Size, Change<Text>)>,
-  next_id: Int,
+  next_id: i128,
 }
 
 fn contents(sets: DisjointSets<Text, Text>) -> Contents {
@@ -35,7 +35,7 @@ fn everything(sets: DisjointSets<Text, Text>) -> Everything {
     log: sets.log,
     marks: sets.marks,
     waypoints: sets.waypoints.map(waypoint => (waypoint.log_size, copy waypoint.update)),
-    next_id: sets.next_id,
+    next_id: sets.next_id.value(),
   }
 }
 
