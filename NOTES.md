@@ -1,9 +1,9 @@
 # Notes
 
 ## Open questions
-- Should a run keep only the value from before it, even if I open a checkpoint in the middle of it?
-  Rolling back to that checkpoint would then break rule 3. So the run also keeps the value that the
-  group had there, but only while that checkpoint is open.
+- May `roll_back` allocate? To keep rule 16, it sometimes moves the keys to a smaller hash table. So
+  a function that calls it can't say `claim never allocates` or `claim never frees`. I took rule 16
+  to matter more than releasing such a program.
 
 ## Rules that must always hold
 1. Two keys are together exactly when a chain of unions that haven't been rolled back connects them.
@@ -12,13 +12,14 @@
    associative and commutative, the order of the unions between two updates doesn't matter.
 3. Rolling back gives me exactly the keys, groups, values and lists that I had at the checkpoint,
    whatever I updated in between.
-4. A stale checkpoint is refused, and never becomes usable again.
+4. A stale checkpoint is refused, and no call on those sets opens it again. A copy has its own
+   checkpoints, so if I assign one to my variable, those that are open in the copy work again.
 5. A call that's refused, a merge or an update that fails, and a union of keys that are already
    together change nothing.
 6. A lookup takes logarithmic time, and a rollback costs only as much as the changes that it undoes,
    amortized, however often I add and undo.
-7. After `release_all`, my groups are as they were, no earlier checkpoint ever works on those sets
-   again, and they hold no replaced value.
+7. After `release_all`, my groups are as they were, every earlier checkpoint is stale on those sets,
+   and they hold no replaced value. A copy from before it keeps its own checkpoints, as in rule 4.
 8. If `attempt` fails with anything but `LostCheckpoint`, my keys, groups and values are exactly as
    they were before that call, however attempts are nested.
 9. No call but `checkpoint` and `attempt` needs `may use Random`.

@@ -52,6 +52,23 @@ test "release_all on a copy leaves the original alone" {
   expect original.value("a") == 1 and duplicate.value("a") == 3
 }
 
+test "a closed checkpoint is open again once a copy that has it is assigned to the variable" {
+  does_release_all = each(false, true)
+  var sets = Sets.new()
+  sets.add("a", 1)
+  p = sets.checkpoint()
+  sets.update("a", _ => 5)
+  backup = copy sets
+
+  if does_release_all { sets.release_all() } else { sets.release(p) }
+  expect not sets.is_open(p) and sets.roll_back(p) fails StaleCheckpoint {}
+
+  sets = backup
+  expect sets.is_open(p) and sets.value("a") == 5
+  sets.roll_back(p)
+  expect sets.value("a") == 1
+}
+
 test "an attempt that rolls back to a stale checkpoint is undone" {
   var sets = three_keys()
   p = sets.checkpoint()
