@@ -107,7 +107,7 @@ Costs:
 - However long a run is, it keeps at most the value from before it, and one more for each checkpoint that was opened during it and is still open. Between its updates there may be refused calls, unions of keys that are together, checkpoints and releases. Each of those calls and updates may be in an attempt of its own, whether that succeeds or fails.
 
 Panics:
-- No call panics, unless your closure does or the sets run out of memory, as they do at the limit on keys. A release proves this for each program that says `must not panic`. test/user_releases.sh releases one that makes every call, in any order.
+- No call panics, unless your closure does or the sets run out of memory, as they do at the limit on keys. A release proves this for each program that says `must not panic`. test/no_panics.sh releases one that makes every call, in any order.
 
 ### Where the proofs stop
 They're checked for Int and Text keys with Int values, and the laws about several calls for Text keys. Those laws are in proved.stet and order.stet. How often `merge` and `change` are called, and which calls count as changes, are proved for one sample function, a subtraction that can fail. Apart from the one about panics, the proofs are about calls that return.

@@ -2,7 +2,7 @@
 //
 // A user's `must not panic` can't rest on a `proved require` that only assumes that its calls
 // return. So those here and in forest.stet don't call `state`, which lists the keys, and inside an
-// `every` they call no ordinary function, not even a Set's `size`. test/user_releases.sh checks it.
+// `every` they call no ordinary function, not even a Set's `size`. test/no_panics.sh checks it.
 
 import ./forest { Forest, Link, lists_tree, log2, relinked, without_repeats }
 import ./node { Node }
