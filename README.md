@@ -69,7 +69,7 @@ A run is two or more updates of one group in a row, through any of its keys, as 
 A run keeps only the value from before its first update, and drops each later one as soon as the next update replaces it. If you open a checkpoint in the middle of a run, the run also keeps the value that the group had there, until that checkpoint is stale. Rolling back to it leaves it open, so if you open one at each step, release it too. For `changed_since` and a rollback, a run costs as much as one change, and it's listed in the place of its first update. Updates that go back and forth between two groups each keep a value.
 
 ### Copies and timings
-A copy takes time and memory in proportion to what the sets hold now: their keys, their values, and what their open checkpoints keep. However many keys were added and then undone, it takes at most about twice the memory that it would have without them. For that, a rollback shrinks the hash table once more than half of its keys have gone, so `roll_back` may allocate. The sets that were rolled back keep the rest of their room for later adds, and a copy doesn't get it.
+A copy takes time and memory in proportion to what the sets hold now: their keys, their values, and what their open checkpoints keep. However many keys were added and then undone, it takes at most about twice the memory that it would have without them. For that, a rollback shrinks the hash table once more than half of its keys have gone, so `roll_back` may allocate, and a function that calls it can't say `claim never allocates` or `claim never frees`. The sets that were rolled back keep the rest of their room for later adds, and a copy doesn't get it.
 
 A copy that you make inside an attempt has that attempt's checkpoint, which never closes by itself, so the copy goes on keeping replaced values. To stop that, call `release_all` on the copy.
 
