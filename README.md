@@ -73,7 +73,7 @@ A copy takes time and memory in proportion to what the sets hold now: their keys
 
 A copy that you make inside an attempt has that attempt's checkpoint, which never closes by itself, so the copy goes on keeping replaced values. To stop that, call `release_all` on the copy.
 
-test/scale.stet prints timings. With a million Int keys, one machine took about 50 ns for a union, 120 ns for a random lookup in the deepest possible tree, and 10 ns to undo a union. It took 400 ns to join two groups of four, update them, list the change and its members, and roll back. test/long_drag.stet took about 50 ns for each of a million updates in a run, with its `changed_since`.
+test/scale.stet prints timings. With a million Int keys, one machine took about 50 ns for a union, 120 ns for a random lookup in the deepest possible tree, and 10 ns to undo a union. It took 400 ns to join two groups of four, update them, list the change and its members, and roll back. test/long_run.stet took about 50 ns for each of a million updates in a run, with its `changed_since`.
 
 ## What's proved
 Groups and values:
@@ -120,8 +120,8 @@ The laws about checkpoints cover the calls in the table. They don't cover assign
 - That a checkpoint is refused by unrelated sets, and by a copy from before it was opened that you've gone back to.
 - That `release_all` on a copy leaves the original alone, and that the memory really is freed. test/best_answer.stet measures it.
 - That the memory of an updated value really is freed when no checkpoint is open. test/many_updates.stet measures it.
-- That a run's dropped values really are freed, and that each step takes no longer as it goes on. test/long_drag.stet measures the memory, and takes a million steps, which wouldn't finish if they slowed down.
-- What a copy costs, and that adding and undoing stay cheap as the table shrinks and grows. tests/copies.tests counts a copy's bytes after random steps, and test/cheap_copies.stet times both with a million keys.
+- That a run's dropped values really are freed, and that each step takes no longer as it goes on. test/long_run.stet measures the memory, and takes a million steps, which wouldn't finish if they slowed down.
+- What a copy costs, and that adding and undoing stay cheap as the table shrinks and grows. tests/copies.tests counts a copy's bytes after random steps, and test/cheap_copies.stet and test/cheap_rollbacks.stet time them with a million keys.
 - The time that hashing, undoing, gathering and sorting `members`, and all else but following links take. test/scale.stet makes each call on a million keys, where one that took linear time wouldn't finish.
 
 tests/model.tests compares the package with a slow model on random steps, which include nested attempts, and copying and swapping the sets.

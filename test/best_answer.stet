@@ -1,16 +1,12 @@
 // Checks that a copy from inside an attempt, once `release_all` has freed it, takes about as much
 // memory as one that's made afterward. If it kept the lists that it replaced, it would take 3 GB.
 import disjoint { DisjointSets }
-import unix
+import ./support/measure { TooMuchMemory, WrongAnswer, megabyte, peak_memory }
+import ./support/merges { appended }
 
 type Sets = DisjointSets<Int, List<Int>>
 
-data WrongAnswer {}
-data TooMuchMemory {}
-
 const key_count = 20_000
-
-fn appended(first: List<Int>, second: List<Int>) -> List<Int> { first + second }
 
 // Returns a copy of sets in which an attempt has joined the first two keys.
 fn best_answer(is_copied_inside: Bool) -> Sets {
@@ -37,13 +33,14 @@ fn peak_after_joining(take best: Sets) -> Int {
     fail WrongAnswer {}
   }
 
-  :ok(_, _, peak) = Process.resource_usage() else panic("a process can read its own usage")
-  peak
+  peak_memory()
 }
 
 fn main() {
   after = peak_after_joining(best_answer(false))
   inside = peak_after_joining(best_answer(true))
-  Console.print("copied after the attempt: {after >> 20} MB, inside it: {inside >> 20} MB")
+  Console.print(
+    "copied after the attempt: {after / megabyte} MB, inside it: {inside / megabyte} MB"
+  )
   if inside > 2 * after { fail TooMuchMemory {} }
 }

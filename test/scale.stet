@@ -2,19 +2,8 @@
 // stage took. A lookup or a rollback that took linear time would keep this from finishing.
 import disjoint { Checkpoint, DisjointSets }
 import random
-
-data WrongAnswer { stage: Text }
-data Abandoned {}
-
-// Runs a stage, which makes `count` calls and says whether their answers were right.
-fn timed<E>(stage: Str, count: Int, run: fn() -> Bool fails E) {
-  start = Clock.monotonic()
-  if not run() { fail WrongAnswer { stage } }
-  took = Clock.monotonic() - start
-  Console.print("{stage}: {took.micros() * 1000 / count} ns each")
-}
-
-fn plus(a: Int, b: Int) -> Int { a + b }
+import ./support/measure { timed }
+import ./support/merges { Refused, plus }
 
 fn main() {
   levels = if Env.args().first() is some(arg) {
@@ -84,8 +73,8 @@ fn main() {
       sets.attempt((edit trial) => {
         trial.add(-1, 1)
         trial.union(-1, 0, plus)
-        fail Abandoned {}
-      }) catch Abandoned(_) {}
+        fail Refused {}
+      }) catch Refused(_) {}
     }
 
     sets.key_count() == count

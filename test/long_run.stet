@@ -1,30 +1,12 @@
 // Checks that a run of updates stays cheap while a checkpoint is open. If it kept each value, the
 // lists would take gigabytes, and the million calls of `changed_since` wouldn't finish.
 import disjoint { DisjointSets }
-import unix
+import ./support/measure { WrongAnswer, measured, megabyte }
+import ./support/merges { Refused, appended }
 
 type Lists = DisjointSets<Text, List<Int>>
 
-data WrongAnswer {}
-data TooMuchMemory {}
-data Refused {}
-
-// The most bytes that the process has held so far.
-fn peak_memory() -> Int {
-  :ok(_, _, peak) = Process.resource_usage() else panic("a process can read its own usage")
-  peak
-}
-
-// Runs a drag, and fails if that took more than a few megabytes.
-fn measured<E>(name: Str, drag: fn() fails E) {
-  (before, start) = (peak_memory(), Clock.monotonic())
-  drag()
-  (grown, took) = (peak_memory() - before, Clock.monotonic() - start)
-  Console.print("{name}: {grown >> 20} MB more, in {took.ms()} ms")
-  if grown > 8 << 20 { fail TooMuchMemory {} }
-}
-
-fn appended(first: List<Int>, second: List<Int>) -> List<Int> { first + second }
+fn check_run<E>(name: Str, run: fn() fails E) { measured(name, run, max_bytes: 8 * megabyte) }
 
 fn refuse(_items: List<Int>) -> List<Int> { fail Refused {} }
 
@@ -37,7 +19,7 @@ fn lengthen(edit sets: Lists, item: Int) {
   if sets.union("a", "b", appended) { fail WrongAnswer {} }
 }
 
-fn drag_a_list<E>(step: fn(edit Lists, Int) fails E) {
+fn run_on_a_list<E>(step: fn(edit Lists, Int) fails E) {
   step_count = 20_000
   var sets = Lists.new()
   for key in ["a", "b"] { sets.add(key, []) }
@@ -50,7 +32,7 @@ fn drag_a_list<E>(step: fn(edit Lists, Int) fails E) {
   if sets.value("a")?.size != 0 { fail WrongAnswer {} }
 }
 
-fn drag_a_number<E>(step: fn(edit DisjointSets<Text, Int>) fails E) {
+fn run_on_a_number<E>(step: fn(edit DisjointSets<Text, Int>) fails E) {
   step_count = 1_000_000
   var sets = DisjointSets<Text, Int>.new()
   for at, key in ["a", "b", "c"] { sets.add(key, 1 << at) }
@@ -67,16 +49,16 @@ fn drag_a_number<E>(step: fn(edit DisjointSets<Text, Int>) fails E) {
 }
 
 fn main() {
-  measured("a list", () => drag_a_list((edit sets, item) => lengthen(edit sets, item)))
-  measured("a number", () => drag_a_number((edit sets) => sets.update("a", value => value + 1)))
+  check_run("a list", () => run_on_a_list((edit sets, item) => lengthen(edit sets, item)))
+  check_run("a number", () => run_on_a_number((edit sets) => sets.update("a", value => value + 1)))
 
-  measured("a list, with an attempt for each step", () => drag_a_list((edit sets, item) => {
+  check_run("a list, with an attempt for each step", () => run_on_a_list((edit sets, item) => {
     sets.attempt((edit trial) => lengthen(edit trial, item))
   }))
 
-  measured(
+  check_run(
     "a number, with a try that's undone before each step",
-    () => drag_a_number((edit sets) => {
+    () => run_on_a_number((edit sets) => {
       inner = sets.checkpoint()
       for key in ["a", "b"] { sets.update(key, _ => 0) }
       sets.roll_back(inner)
