@@ -1,12 +1,12 @@
 // What a copy costs depends on what the sets hold, and not on how they came to hold it.
 import clock { FakeRandom }
-import disjoint { Checkpoint, DisjointSets }
+import disjoint { Checkpoint }
 import random
 import sim
+import /test/support/merges { Refused, plus }
+import /test/support/numbered { NumberedSets, add_keys }
 
 with Random = FakeRandom.new()
-
-type Sets = DisjointSets<Int, Int>
 
 // The first three make a batch of that many calls. A rollback or a release counts back from the
 // newest open checkpoint.
@@ -21,41 +21,33 @@ type Step =
   | failed_import(u8)
   | become_a_copy
 
-data Abandoned {}
-
-fn plus(first: Int, second: Int) -> Int { first + second }
-
-fn add_keys(edit sets: Sets, count: Int) {
-  for _ in 0..count { sets.add(sets.key_count(), 1) }
-}
-
-fn bytes_to_copy(sets: Sets) -> Int {
-  var duplicate = Sets.new()
+fn bytes_to_copy(sets: NumberedSets) -> Int {
+  var duplicate = NumberedSets.new()
   bytes = sim.bytes_allocated(() => { duplicate = copy sets })
   expect duplicate.groups() == sets.groups()
   bytes
 }
 
 // `standing` has just the changes that haven't been undone, and the checkpoints that are open.
-type History {
-  sets: Sets = Sets.new(),
+type Session {
+  sets: NumberedSets = NumberedSets.new(),
   open: List<Checkpoint<Int, Int>> = [],
   standing: List<Step> = [],
 }
 
 // Where in `standing` this open checkpoint is.
-fn History.place_of(self, depth: Int) -> Int {
+fn Session.place_of(self, depth: Int) -> Int {
   List.filled_by(@standing.size, at => at).filter(at => @standing[at] is :checkpoint)[depth]
 }
 
-fn History.close_from(edit self, depth: Int) {
+fn Session.close_from(edit self, depth: Int) {
   while @open.size > depth {
     @open.pop()
     @standing.remove(@place_of(@open.size))
   }
 }
 
-fn History.run(edit self, step: Step) {
+fn Session.run(edit self, step: Step) {
   (keys, open) = (@sets.key_count(), @open.size)
   match step {
     :add(count) => add_keys(edit @sets, count)
@@ -79,8 +71,8 @@ fn History.run(edit self, step: Step) {
     }
     :failed_import(count) => @sets.attempt((edit trial) => {
       add_keys(edit trial, count)
-      fail Abandoned {}
-    }) catch Abandoned(_) {}
+      fail Refused {}
+    }) catch Refused(_) {}
     :become_a_copy => @sets = copy @sets
   }
 
@@ -88,8 +80,8 @@ fn History.run(edit self, step: Step) {
 }
 
 // Compares the sets with ones that were built directly, with nothing undone or released.
-fn History.expect_cheap_copy(self) {
-  var direct = History {}
+fn Session.expect_cheap_copy(self) {
+  var direct = Session {}
   for step in @standing { direct.run(step) }
   expect @sets.groups() == direct.sets.groups()
   expect bytes_to_copy(@sets) <= 2 * bytes_to_copy(direct.sets) + 512
@@ -98,27 +90,27 @@ fn History.expect_cheap_copy(self) {
 test "a copy takes at most about twice what it would if nothing had been undone" (
   steps: List<Step>,
 ) {
-  var history = History {}
-  for step in steps { history.run(step) }
-  history.expect_cheap_copy()
+  var session = Session {}
+  for step in steps { session.run(step) }
+  session.expect_cheap_copy()
 }
 
 test "that holds at each step of undoing an import bit by bit, however many keys remain" {
-  var rng = random.new(each(0..4)), history = History {}
+  var rng = random.new(each(0..4)), session = Session {}
   for _ in 0..20 {
-    history.run(:checkpoint)
-    history.run(:add(u8(rng.below(256))))
+    session.run(:checkpoint)
+    session.run(:add(u8(rng.below(256))))
   }
 
-  while not history.open.is_empty() {
-    for step in [Step.roll_back(0), :release(0)] { history.run(step) }
-    history.expect_cheap_copy()
+  while not session.open.is_empty() {
+    for step in [Step.roll_back(0), :release(0)] { session.run(step) }
+    session.expect_cheap_copy()
   }
 }
 
 test "a copy of a few keys, or of a thousand, doesn't pay for a million that were undone" {
   key_count = each(3, 1000)
-  var sets = Sets.new()
+  var sets = NumberedSets.new()
   add_keys(edit sets, key_count)
   before = bytes_to_copy(sets)
 

@@ -1,29 +1,12 @@
 // What a program that imports the package sees when it updates groups and lists them.
 import disjoint { DisjointSets, DuplicateKey, MissingKey, StaleCheckpoint }
-
-type Sets = DisjointSets<Text, Int>
-
-// Each sum of these values shows which keys went into it.
-fn five_keys() -> Sets {
-  var sets = Sets.new()
-  for at, key in ["a", "b", "c", "d", "e"] { sets.add(key, 1 << at) }
-  sets
+import /test/support/merges { plus }
+import ./helpers {
+  Mismatch, Sets, Ticket, powers_of_two, punch, refuse_change, representatives, values,
 }
-
-fn values(sets: Sets) -> List<Int?> { ["a", "b", "c", "d", "e"].map(key => copy sets.value(key)) }
-
-fn representatives(sets: Sets, keys: [Str]) -> List<Text> {
-  keys.map(key => copy sets.representative(key) else panic("the key was added"))
-}
-
-fn plus(first: Int, second: Int) -> Int { first + second }
-
-data Mismatch { value: Int }
-
-fn refuse(value: Int) -> Int { fail Mismatch { value } }
 
 test "an update changes just its group's value, and a later union merges the new one" {
-  var sets = five_keys()
+  var sets = powers_of_two(5)
   sets.union("a", "b", plus)
   before = representatives(sets, ["a", "b"])
   sets.update("b", value => value + 10)
@@ -33,14 +16,14 @@ test "an update changes just its group's value, and a later union merges the new
   sets.union("b", "c", plus)
   expect sets.value("a") == 17
   expect sets.update("z", _ => panic("there's no value to change")) fails MissingKey {}
-  expect sets.update("a", refuse) fails Mismatch { value: 17 }
+  expect sets.update("a", refuse_change) fails Mismatch { value: 17 }
   expect values(sets) == [17, 17, 17, 8, 16] and not sets.has("z")
 }
 
 expect "{MissingKey {}}" == "the key hasn't been added"
 
 test "rolling back undoes updates and unions that were mixed" {
-  var sets = five_keys()
+  var sets = powers_of_two(5)
   p = sets.checkpoint()
   sets.update("a", _ => 100)
   sets.union("a", "b", plus)
@@ -58,8 +41,8 @@ test "rolling back undoes updates and unions that were mixed" {
 
 test "a plain catch and a catch by type both work around an update" {
   (key, expected) = each(("z", "missing"), ("c", "refused 4"))
-  var sets = five_keys(), plainly = "", by_type = ""
-  sets.update(key, refuse) catch e {
+  var sets = powers_of_two(5), plainly = "", by_type = ""
+  sets.update(key, refuse_change) catch e {
     plainly = match e {
       MissingKey(_) => "missing"
       Mismatch(mismatch) => "refused {mismatch.value}"
@@ -67,7 +50,7 @@ test "a plain catch and a catch by type both work around an update" {
   }
 
   {
-    sets.update(key, refuse) catch MissingKey(_) { by_type = "missing" }
+    sets.update(key, refuse_change) catch MissingKey(_) { by_type = "missing" }
   } catch Mismatch(mismatch) {
     by_type = "refused {mismatch.value}"
   }
@@ -83,10 +66,10 @@ fn update_other_sets(value: Int) -> Int {
 }
 
 test "both catches work when the change passes on a MissingKey from other sets" {
-  var sets = five_keys(), caught = 0
+  var sets = powers_of_two(5), caught = 0
   sets.update("a", update_other_sets) catch e { caught += Int(e is MissingKey) }
   sets.update("a", update_other_sets) catch MissingKey(_) { caught += 1 }
-  sets.update("a", value => refuse(update_other_sets(value))) catch e {
+  sets.update("a", value => refuse_change(update_other_sets(value))) catch e {
     caught += Int(e is MissingKey)
   }
 
@@ -94,7 +77,7 @@ test "both catches work when the change passes on a MissingKey from other sets" 
 }
 
 test "an attempt is undone by an update of an unknown key" {
-  var sets = five_keys(), is_caught = false
+  var sets = powers_of_two(5), is_caught = false
   sets.attempt((edit trial) => {
     trial.update("a", _ => 100)
     trial.update("z", _ => 100)
@@ -104,10 +87,6 @@ test "an attempt is undone by an update of an unknown key" {
 
   expect is_caught and sets.value("a") == 1
 }
-
-unique type Ticket { number: Int }
-
-fn punch(ticket: Ticket) -> Ticket { Ticket { number: ticket.number + 1 } }
 
 test "a value that can't be copied can be updated and restored" {
   var sets = DisjointSets<Text, Ticket>.new()
@@ -121,7 +100,7 @@ test "a value that can't be copied can be updated and restored" {
 
 // Leaves a, d and e in one group, and b and c in another.
 fn two_groups(is_reversed: Bool) -> Sets {
-  var sets = five_keys()
+  var sets = powers_of_two(5)
   unions = [("e", "d"), ("e", "a"), ("c", "b")]
   if is_reversed {
     for (first, second) in reverse unions { sets.union(second, first, plus) }
@@ -139,7 +118,7 @@ test "members come in the order they were added, whatever the order of unions" {
 }
 
 test "a key that's rolled back and added again counts from its new add" {
-  var sets = five_keys()
+  var sets = powers_of_two(5)
   sets.union("a", "b", plus)
   p = sets.checkpoint()
   for key in ["x", "y"] { sets.add(key, 0) }
@@ -198,15 +177,15 @@ test "the sets can change while I go through the groups" {
 }
 
 test "changed groups come in the order of their earliest real changes" {
-  var sets = five_keys()
+  var sets = powers_of_two(5)
   sets.union("a", "b", plus)
   p = sets.checkpoint()
   expect sets.changed_since(p).is_empty()
 
   expect not sets.union("a", "b", plus)
   expect sets.add("c", 0) fails DuplicateKey {}
-  expect sets.union("c", "d", (value, _) => refuse(value)) fails Mismatch { value: 4 }
-  expect sets.update("c", refuse) fails Mismatch { value: 4 }
+  expect sets.union("c", "d", (value, _) => refuse_change(value)) fails Mismatch { value: 4 }
+  expect sets.update("c", refuse_change) fails Mismatch { value: 4 }
   expect sets.changed_since(p).is_empty()
 
   sets.update("d", value => value)
@@ -220,11 +199,11 @@ test "changed groups come in the order of their earliest real changes" {
 }
 
 test "changes that were kept count, and those that were undone don't" {
-  var sets = five_keys()
+  var sets = powers_of_two(5)
   p = sets.checkpoint()
   expect sets.attempt((edit trial) => {
     trial.update("a", _ => 100)
-    refuse(0)
+    refuse_change(0)
   }) fails Mismatch { value: 0 }
 
   sets.attempt((edit trial) => trial.union("d", "e", plus))

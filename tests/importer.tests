@@ -1,23 +1,10 @@
 // What a program that imports the package sees when checkpoints are closed and attempts fail.
-import disjoint { Checkpoint, DisjointSets, LostCheckpoint, StaleCheckpoint }
-
-type Sets = DisjointSets<Text, Int>
-
-// Each sum of these values shows which keys went into it.
-fn three_keys() -> Sets {
-  var sets = Sets.new()
-  for (key, value) in [("a", 1), ("b", 2), ("c", 4)] { sets.add(key, value) }
-  sets
-}
-
-fn values(sets: Sets) -> List<Int?> { ["a", "b", "c"].map(key => copy sets.value(key)) }
-
-data Mismatch { key: Text }
-
-fn plus(first: Int, second: Int) -> Int { first + second }
+import disjoint { Checkpoint, LostCheckpoint, StaleCheckpoint }
+import /test/support/merges { plus }
+import ./helpers { Mismatch, Sets, powers_of_two, values }
 
 test "release_all keeps the groups, and every checkpoint that was open stays stale" {
-  var sets = three_keys()
+  var sets = powers_of_two(3)
   p = sets.checkpoint()
   sets.union("a", "b", plus)
   q = sets.checkpoint()
@@ -41,7 +28,7 @@ test "release_all keeps the groups, and every checkpoint that was open stays sta
 }
 
 test "release_all on a copy leaves the original alone" {
-  var original = three_keys()
+  var original = powers_of_two(3)
   p = original.checkpoint()
   original.union("a", "b", plus)
   var duplicate = copy original
@@ -70,7 +57,7 @@ test "a closed checkpoint is open again once a copy that has it is assigned to t
 }
 
 test "an attempt that rolls back to a stale checkpoint is undone" {
-  var sets = three_keys()
+  var sets = powers_of_two(3)
   p = sets.checkpoint()
   sets.release(p)
   expect sets.attempt((edit trial) => {
@@ -83,12 +70,12 @@ test "an attempt that rolls back to a stale checkpoint is undone" {
 
 test "an attempt whose checkpoint is released says that it wasn't undone, however its work ends" {
   (does_release_all, does_work_fail) = (each(false, true), each(false, true))
-  var sets = three_keys()
+  var sets = powers_of_two(3)
   p = sets.checkpoint()
   expect sets.attempt((edit trial) => {
     trial.union("a", "b", plus)
     if does_release_all { trial.release_all() } else { trial.release(p) }
-    if does_work_fail { fail Mismatch { key: "b" } }
+    if does_work_fail { fail Mismatch { value: 2 } }
   }) fails LostCheckpoint {}
 
   expect sets.value("a") == 3
@@ -106,7 +93,7 @@ fn lose_an_attempt(edit sets: Sets, q: Checkpoint<Text, Int>) {
 }
 
 test "an attempt that's undone doesn't pass on an inner one's LostCheckpoint" {
-  var sets = three_keys()
+  var sets = powers_of_two(3)
   expect sets.attempt((edit trial) => {
     trial.union("a", "b", plus)
     q = trial.checkpoint()
@@ -117,7 +104,7 @@ test "an attempt that's undone doesn't pass on an inner one's LostCheckpoint" {
 }
 
 test "both attempts are lost if the inner one releases a checkpoint from before the outer" {
-  var sets = three_keys()
+  var sets = powers_of_two(3)
   q = sets.checkpoint()
   expect sets.attempt((edit trial) => {
     trial.union("a", "b", plus)
@@ -130,41 +117,41 @@ test "both attempts are lost if the inner one releases a checkpoint from before 
 expect "{LostCheckpoint {}}" == "the attempt's checkpoint was closed, so its changes weren't undone"
 
 test "a plain catch around nested attempts gets the inner one's failure" {
-  var sets = three_keys()
+  var sets = powers_of_two(3)
   is_caught = sets.attempt((edit outer) => {
     outer.union("a", "b", plus)
     outer.attempt((edit inner) => {
       inner.union("b", "c", plus)
-      fail Mismatch { key: "c" }
+      fail Mismatch { value: 4 }
     })
 
     false
   }) catch e {
-    e is Mismatch { key: "c" }
+    e is Mismatch { value: 4 }
   }
 
   expect is_caught and sets.group_count() == 3
 }
 
 test "a catch by type around nested attempts gets it too" {
-  var sets = three_keys()
-  key = sets.attempt((edit outer) => {
+  var sets = powers_of_two(3)
+  refused = sets.attempt((edit outer) => {
     outer.attempt((edit inner) => {
       inner.union("b", "c", plus)
-      fail Mismatch { key: "c" }
+      fail Mismatch { value: 4 }
     })
 
-    "none"
+    0
   }) catch Mismatch(mismatch) {
-    mismatch.key
+    mismatch.value
   }
 
-  expect key == "c" and sets.group_count() == 3
+  expect refused == 4 and sets.group_count() == 3
 }
 
 test "a plain catch can go around work that rolls back or releases" {
   does_release = each(false, true)
-  var sets = three_keys()
+  var sets = powers_of_two(3)
   stale = sets.checkpoint()
   sets.release(stale)
   is_caught = sets.attempt((edit trial) => {
@@ -186,7 +173,7 @@ fn try_overload<E>(
 }
 
 test "a generic helper that names the failures tells when it was undone, as attempt does" {
-  var sets = three_keys()
+  var sets = powers_of_two(3)
   is_stale = {
     try_overload(edit sets, (edit trial) => {
       trial.union("a", "b", plus)

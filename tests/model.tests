@@ -5,6 +5,7 @@ import disjoint {
   Checkpoint, DisjointSets, DuplicateKey, LostCheckpoint, MissingKey, StaleCheckpoint, UnknownKey,
 }
 import random
+import /test/support/merges { Refused }
 
 // A test with parameters would otherwise get generated stamps, such as 0 twice, and nothing can
 // tell apart two sets that draw the same one.
@@ -45,8 +46,6 @@ fn World.groups_of(self, keys: [Int]) -> List<Int> {
 
 // It's neither associative nor commutative, so a value shows exactly which merges made it.
 fn paired(first: Text, second: Text) -> Text { "({first} {second})" }
-
-data Refused {}
 
 // How an attempt ends, or its work. The last three are the types that it can fail with.
 type Ending = kept | refused | stale | lost

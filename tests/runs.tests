@@ -1,28 +1,12 @@
 // What a program that imports the package sees when it updates one group several times in a row.
 import disjoint { DisjointSets, MissingKey }
-
-type Sets = DisjointSets<Text, Int>
-
-fn three_keys() -> Sets {
-  var sets = Sets.new()
-  for at, key in ["a", "b", "c"] { sets.add(key, 1 << at) }
-  sets
+import /test/support/merges { Refused, plus }
+import ./helpers {
+  Mismatch, Ticket, powers_of_two, punch, refuse_change, representatives, set_each, values,
 }
-
-fn values(sets: Sets) -> List<Int?> { ["a", "b", "c"].map(key => copy sets.value(key)) }
-
-fn set_each(edit sets: Sets, key: Str, steps: [Int]) {
-  for step in steps { sets.update(key, _ => step) }
-}
-
-fn plus(first: Int, second: Int) -> Int { first + second }
-
-data Mismatch {}
-
-fn refuse(_value: Int) -> Int { fail Mismatch {} }
 
 test "a run that ends on its first value is still a change, and can be rolled back" {
-  var sets = three_keys()
+  var sets = powers_of_two(3)
   p = sets.checkpoint()
   for step in [10, 20, 1] {
     sets.update("a", _ => step)
@@ -35,14 +19,14 @@ test "a run that ends on its first value is still a change, and can be rolled ba
 }
 
 test "a run goes on through any of its keys, and past calls that change nothing" {
-  var sets = three_keys()
+  var sets = powers_of_two(3)
   sets.union("a", "b", plus)
   p = sets.checkpoint()
   sets.update("a", value => value + 10)
   sets.update("b", value => value * 2)
   expect values(sets) == [26, 26, 4]
 
-  expect sets.update("a", refuse) fails Mismatch {}
+  expect sets.update("a", refuse_change) fails Mismatch { value: 26 }
   expect sets.update("z", _ => 0) fails MissingKey {}
   expect not sets.union("a", "b", plus)
   expect values(sets) == [26, 26, 4]
@@ -54,7 +38,7 @@ test "a run goes on through any of its keys, and past calls that change nothing"
 }
 
 test "runs with a union between them are listed in order, and are all undone" {
-  var sets = three_keys()
+  var sets = powers_of_two(3)
   p = sets.checkpoint()
   set_each(edit sets, "c", [5, 6])
   set_each(edit sets, "a", [10, 20])
@@ -62,18 +46,18 @@ test "runs with a union between them are listed in order, and are all undone" {
   for _ in 0..2 { sets.update("b", value => value * 2) }
   sets.update("c", _ => 7)
   expect values(sets) == [88, 88, 7]
-  expect sets.changed_since(p) == ["c", copy sets.representative("a") else panic("it was added")]
+  expect sets.changed_since(p) == representatives(sets, ["c", "a"])
 
   sets.roll_back(p)
   expect sets.group_count() == 3 and values(sets) == [1, 2, 4]
 }
 
 test "an attempt undoes or keeps a whole run" {
-  var sets = three_keys()
+  var sets = powers_of_two(3)
   expect sets.attempt((edit trial) => {
     set_each(edit trial, "a", [10, 20, 30])
-    fail Mismatch {}
-  }) fails Mismatch {}
+    fail Refused {}
+  }) fails Refused {}
 
   expect sets.value("a") == 1
   sets.attempt((edit trial) => set_each(edit trial, "a", [10, 20, 30]))
@@ -81,7 +65,7 @@ test "an attempt undoes or keeps a whole run" {
 }
 
 test "a checkpoint in the middle of a run sees the rest of it, and restores its own value" {
-  var sets = three_keys()
+  var sets = powers_of_two(3)
   p = sets.checkpoint()
   set_each(edit sets, "a", [10, 20])
   q = sets.checkpoint()
@@ -99,10 +83,6 @@ test "a checkpoint in the middle of a run sees the rest of it, and restores its 
   sets.roll_back(p)
   expect values(sets) == [1, 2, 4]
 }
-
-unique type Ticket { number: Int }
-
-fn punch(ticket: Ticket) -> Ticket { Ticket { number: ticket.number + 1 } }
 
 test "a run works with values that can't be copied" {
   var sets = DisjointSets<Text, Ticket>.new()

@@ -1,4 +1,4 @@
-// The merges that the scripts share.
+// The merges, and the failure, that the scripts share with each other and with tests/.
 
 pub fn plus(first: Int, second: Int) -> Int { first + second }
 
