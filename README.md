@@ -121,7 +121,7 @@ The laws about checkpoints cover the calls in the table. They don't cover assign
 - That `release_all` on a copy leaves the original alone, and that the memory really is freed. test/best_answer.stet measures it.
 - That the memory of an updated value really is freed when no checkpoint is open. test/many_updates.stet measures it.
 - That a run's dropped values really are freed, and that each step takes no longer as it goes on. test/long_run.stet measures the memory, and takes a million steps, which wouldn't finish if they slowed down.
-- What a copy costs, and that adding and undoing stay cheap as the table shrinks and grows. tests/copies.tests counts a copy's bytes after random steps, and test/cheap_copies.stet and test/cheap_rollbacks.stet time them with a million keys.
+- What a copy costs, and that adding and undoing stay cheap as the table shrinks and grows. tests/copy_costs.tests counts a copy's bytes after random steps, and test/cheap_copies.stet and test/cheap_rollbacks.stet time them with a million keys.
 - The time that hashing, undoing, gathering and sorting `members`, and all else but following links take. test/scale.stet makes each call on a million keys, where one that took linear time wouldn't finish.
 
 tests/model.tests compares the package with a slow model on random steps, which include nested attempts, and copying and swapping the sets.

@@ -10,7 +10,7 @@ type Undoing = released | left_open | failed_attempt | one_at_a_time | in_a_copy
 const import_size = 1_000_000
 
 // Makes some copies, and fails if that took a second, or raised the peak by a few megabytes. The
-// import's own peak can hide a smaller waste, so tests/copies.tests counts a copy's bytes.
+// import's own peak can hide a smaller waste, so tests/copy_costs.tests counts a copy's bytes.
 fn check_copies<E>(name: Str, make_copies: fn() fails E) {
   measured(name, make_copies, max_bytes: 4 * megabyte, time_limit: 1s)
 }

@@ -1,122 +1,101 @@
-// What a copy costs depends on what the sets hold, and not on how they came to hold it.
-import clock { FakeRandom }
-import disjoint { Checkpoint }
-import random
-import sim
-import /test/support/merges { Refused, plus }
-import /test/support/numbered { NumberedSets, add_keys }
+// Which checkpoints a copy of the sets has. copy_costs.tests checks its size.
+import disjoint { StaleCheckpoint, expect_refused, log_size }
+import /test/support/merges { plus }
+import ./helpers { Sets, joined, letters, powers_of_two }
 
-with Random = FakeRandom.new()
+test "a copy has the checkpoints that were open, and closes them by itself" {
+  var original = letters("ab")
+  start = original.checkpoint()
+  original.union("a", "b", joined)
+  var duplicate = copy original
 
-// The first three make a batch of that many calls. A rollback or a release counts back from the
-// newest open checkpoint.
-type Step =
-  | add(u8)
-  | union(u8)
-  | update(u8)
-  | checkpoint
-  | roll_back(u8)
-  | release(u8)
-  | release_all
-  | failed_import(u8)
-  | become_a_copy
-
-fn bytes_to_copy(sets: NumberedSets) -> Int {
-  var duplicate = NumberedSets.new()
-  bytes = sim.bytes_allocated(() => { duplicate = copy sets })
-  expect duplicate.groups() == sets.groups()
-  bytes
+  duplicate.roll_back(start)
+  duplicate.release(start)
+  expect duplicate.value("a") == "a" and not duplicate.is_open(start)
+  expect original.value("a") == "ab" and original.is_open(start)
 }
 
-// `standing` has just the changes that haven't been undone, and the checkpoints that are open.
-type Session {
-  sets: NumberedSets = NumberedSets.new(),
-  open: List<Checkpoint<Int, Int>> = [],
-  standing: List<Step> = [],
+test "a checkpoint that's opened after a copy belongs to the sets that opened it" {
+  var original = letters("ab")
+  var duplicate = copy original
+  (of_original, of_duplicate) = (original.checkpoint(), duplicate.checkpoint())
+  original.union("a", "b", joined)
+  duplicate.union("b", "a", joined)
+
+  expect_refused(edit duplicate, of_original)
+  expect_refused(edit original, of_duplicate)
+  expect original.is_open(of_original) and duplicate.is_open(of_duplicate)
 }
 
-// Where in `standing` this open checkpoint is.
-fn Session.place_of(self, depth: Int) -> Int {
-  List.filled_by(@standing.size, at => at).filter(at => @standing[at] is :checkpoint)[depth]
+test "release_all on a copy leaves the original alone" {
+  var original = powers_of_two(3)
+  p = original.checkpoint()
+  original.union("a", "b", plus)
+  var duplicate = copy original
+
+  duplicate.release_all()
+  expect duplicate.roll_back(p) fails StaleCheckpoint {}
+  original.roll_back(p)
+  expect original.value("a") == 1 and duplicate.value("a") == 3
 }
 
-fn Session.close_from(edit self, depth: Int) {
-  while @open.size > depth {
-    @open.pop()
-    @standing.remove(@place_of(@open.size))
-  }
+test "a closed checkpoint is open again once a copy that has it is assigned to the variable" {
+  does_release_all = each(false, true)
+  var sets = Sets.new()
+  sets.add("a", 1)
+  p = sets.checkpoint()
+  sets.update("a", _ => 5)
+  backup = copy sets
+
+  if does_release_all { sets.release_all() } else { sets.release(p) }
+  expect not sets.is_open(p) and sets.roll_back(p) fails StaleCheckpoint {}
+
+  sets = backup
+  expect sets.is_open(p) and sets.value("a") == 5
+  sets.roll_back(p)
+  expect sets.value("a") == 1
 }
 
-fn Session.run(edit self, step: Step) {
-  (keys, open) = (@sets.key_count(), @open.size)
-  match step {
-    :add(count) => add_keys(edit @sets, count)
-    :union(count) => for key in 1..min(keys, count) { @sets.union(key, keys - key, plus) }
-    :update(count) => for key in 0..min(keys, count) { @sets.update(key, value => value + 1) }
-    :checkpoint => @open.push(@sets.checkpoint())
-    :roll_back(pick) => if open > 0 {
-      depth = open - 1 - Int(pick) % open
-      @sets.roll_back(@open[depth])
-      @open.truncate(depth + 1)
-      @standing.truncate(@place_of(depth) + 1)
-    }
-    :release(pick) => if open > 0 {
-      depth = open - 1 - Int(pick) % open
-      @sets.release(@open[depth])
-      @close_from(depth)
-    }
-    :release_all => {
-      @sets.release_all()
-      @close_from(0)
-    }
-    :failed_import(count) => @sets.attempt((edit trial) => {
-      add_keys(edit trial, count)
-      fail Refused {}
-    }) catch Refused(_) {}
-    :become_a_copy => @sets = copy @sets
-  }
+test "going back to an earlier copy doesn't revive a stale checkpoint" {
+  var sets = letters("ab")
+  backup = copy sets
+  stale = sets.checkpoint()
+  sets.release(stale)
 
-  if step is :add(_) | :union(_) | :update(_) | :checkpoint { @standing.push(step) }
+  sets = backup
+  _ = sets.checkpoint()
+  expect_refused(edit sets, stale)
 }
 
-// Compares the sets with ones that were built directly, with nothing undone or released.
-fn Session.expect_cheap_copy(self) {
-  var direct = Session {}
-  for step in @standing { direct.run(step) }
-  expect @sets.groups() == direct.sets.groups()
-  expect bytes_to_copy(@sets) <= 2 * bytes_to_copy(direct.sets) + 512
+test "a copy's checkpoint isn't taken for an attempt's own" {
+  var sets = letters("ab")
+  var duplicate = copy sets
+  of_duplicate = duplicate.checkpoint()
+  sets.attempt((edit trial) => expect_refused(edit trial, of_duplicate))
 }
 
-test "a copy takes at most about twice what it would if nothing had been undone" (
-  steps: List<Step>,
-) {
-  var session = Session {}
-  for step in steps { session.run(step) }
-  session.expect_cheap_copy()
+test "a copy from inside an attempt stops logging once an earlier checkpoint is released" {
+  var sets = letters("abc")
+  before = sets.checkpoint()
+  var best = sets.attempt((edit trial) => {
+    trial.union("a", "b", joined)
+    copy trial
+  })
+
+  best.release(before)
+  best.union("a", "c", joined)
+  expect best.value("a") == "abc" and log_size(best) == 0
 }
 
-test "that holds at each step of undoing an import bit by bit, however many keys remain" {
-  var rng = random.new(each(0..4)), session = Session {}
-  for _ in 0..20 {
-    session.run(:checkpoint)
-    session.run(:add(u8(rng.below(256))))
-  }
+test "a copy from inside an attempt keeps no replaced value after release_all" {
+  var sets = letters("abc")
+  var best = sets.attempt((edit trial) => {
+    trial.union("a", "b", joined)
+    copy trial
+  })
 
-  while not session.open.is_empty() {
-    for step in [Step.roll_back(0), :release(0)] { session.run(step) }
-    session.expect_cheap_copy()
-  }
-}
-
-test "a copy of a few keys, or of a thousand, doesn't pay for a million that were undone" {
-  key_count = each(3, 1000)
-  var sets = NumberedSets.new()
-  add_keys(edit sets, key_count)
-  before = bytes_to_copy(sets)
-
-  start = sets.checkpoint()
-  add_keys(edit sets, 1_000_000 - key_count)
-  sets.roll_back(start)
-  sets.release(start)
-  expect 0 < bytes_to_copy(sets) <= 2 * before
+  best.release_all()
+  expect log_size(best) == 0
+  best.union("a", "c", joined)
+  expect best.value("a") == "abc" and log_size(best) == 0
 }

@@ -322,13 +322,13 @@ fn random_step(edit rng: random.Rng, max_nesting: Int) -> Step {
 }
 
 // Generated lists are too short to grow deep trees below several checkpoints.
-test "a long run on more keys agrees with the model" {
+test "a long series of steps on more keys agrees with the model" {
   var rng = random.new(each(0..8)), trial = Trial { key_limit: 20 }
   for _ in 0..360 { trial.run(random_step(edit rng, 3)) }
 }
 
 // Most of these are updates of one key, or steps that open and close checkpoints around them.
-fn random_drag_step(edit rng: random.Rng, max_nesting: Int) -> Step {
+fn random_run_step(edit rng: random.Rng, max_nesting: Int) -> Step {
   pick = u8(rng.below(4))
   match rng.below(if max_nesting > 0 { 20 } else { 17 }) {
     0..=6 => :update(0)
@@ -338,7 +338,7 @@ fn random_drag_step(edit rng: random.Rng, max_nesting: Int) -> Step {
     15 => :update(pick)
     16 => random_step(edit rng, 0)
     else => :attempt(
-      List.filled_by(pick, _ => random_drag_step(edit rng, max_nesting - 1)),
+      List.filled_by(pick, _ => random_run_step(edit rng, max_nesting - 1)),
       if rng.below(2) == 0 { :kept } else { :refused },
     )
   }
@@ -348,7 +348,7 @@ test "runs of updates with checkpoints in the middle of them agree with the mode
   var rng = random.new(each(0..40)), trial = Trial { key_limit: 4 }
   for key in 0..3 { trial.add(key) }
   trial.run(:checkpoint)
-  for _ in 0..80 { trial.run(random_drag_step(edit rng, 2)) }
+  for _ in 0..80 { trial.run(random_run_step(edit rng, 2)) }
 }
 
 // Key k has the value 10^k, so a digit of a sum says how often that key's value was used.

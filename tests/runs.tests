@@ -1,8 +1,9 @@
-// What a program that imports the package sees when it updates one group several times in a row.
-import disjoint { DisjointSets, MissingKey }
+// Runs, which are several updates of one group in a row.
+import disjoint { DisjointSets, Everything, MissingKey, everything, kept_values, log_size }
 import /test/support/merges { Refused, plus }
 import ./helpers {
-  Mismatch, Ticket, powers_of_two, punch, refuse_change, representatives, set_each, values,
+  Mismatch, Ticket, joined, letters, powers_of_two, punch, refuse_change, representatives, set_each,
+  values,
 }
 
 test "a run that ends on its first value is still a change, and can be rolled back" {
@@ -97,4 +98,83 @@ test "a run works with values that can't be copied" {
   expect sets.value("a")?.number == 3
   sets.roll_back(p)
   expect sets.value("a")?.number == 0
+}
+
+// Adds each letter to the key's value, with an update for each.
+fn append_each(edit sets: DisjointSets<Text, Text>, key: Str, added: Str) {
+  for letter in added.chars { sets.update(key, value => "{value}{letter}") }
+}
+
+test "an add, a union or an update of another group ends a run" {
+  var sets = letters("abc")
+  _ = sets.checkpoint()
+  append_each(edit sets, "a", "12")
+  match each(0..3) {
+    0 => sets.add("d", "d")
+    1 => _ = sets.union("b", "c", joined)
+    else => append_each(edit sets, "b", "1")
+  }
+
+  append_each(edit sets, "a", "34")
+  expect log_size(sets) == 3
+  expect kept_values(sets).filter(value => value.starts_with("a")) == ["a", "a12"]
+}
+
+test "a run keeps a value for each checkpoint in it, until that one is closed" {
+  var sets = letters("a")
+  start = sets.checkpoint()
+  append_each(edit sets, "a", "12")
+  (outer, twin) = (sets.checkpoint(), sets.checkpoint())
+  append_each(edit sets, "a", "34")
+  inner = sets.checkpoint()
+  append_each(edit sets, "a", "56")
+
+  // It makes no difference whether the run has ended by then.
+  if each(false, true) { sets.add("b", "b") }
+  expect kept_values(sets) == ["a", "a12", "a1234"]
+
+  match each(0..6) {
+    0 => {
+      sets.release(inner)
+      expect kept_values(sets) == ["a", "a12"]
+    }
+    1 => {
+      sets.release(twin)
+      expect kept_values(sets) == ["a", "a12"]
+      sets.roll_back(outer)
+      expect sets.value("a") == "a12"
+    }
+    2 => {
+      sets.release(outer)
+      expect kept_values(sets) == ["a"] and sets.value("a") == "a123456"
+    }
+    3 => {
+      sets.roll_back(twin)
+      expect kept_values(sets) == ["a"] and sets.changed_since(outer).is_empty()
+    }
+    4 => {
+      sets.release(start)
+      expect kept_values(sets).is_empty()
+    }
+    else => {
+      sets.release_all()
+      expect kept_values(sets).is_empty()
+    }
+  }
+}
+
+test "a run goes on past an attempt that was undone" {
+  var sets = letters("ab")
+  _ = sets.checkpoint()
+  append_each(edit sets, "a", "12")
+  before = everything(sets)
+  expect sets.attempt((edit trial) => {
+    append_each(edit trial, "a", "xy")
+    append_each(edit trial, "b", "z")
+    fail Refused {}
+  }) fails Refused {}
+
+  expect everything(sets) == Everything { ..before, next_id: before.next_id + 1 }
+  append_each(edit sets, "a", "34")
+  expect kept_values(sets) == ["a"] and sets.value("a") == "a1234"
 }

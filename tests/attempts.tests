@@ -1,59 +1,66 @@
-// What a program that imports the package sees when checkpoints are closed and attempts fail.
-import disjoint { Checkpoint, LostCheckpoint, StaleCheckpoint }
-import /test/support/merges { plus }
-import ./helpers { Mismatch, Sets, powers_of_two, values }
+// What an attempt keeps and undoes, how it loses its checkpoint, and how its failures are caught.
+import disjoint {
+  Checkpoint, LostCheckpoint, MissingKey, StaleCheckpoint, contents, expect_refused, open_count,
+}
+import /test/support/merges { Refused, plus }
+import ./helpers { Mismatch, Sets, joined, letters, powers_of_two, refuse_merge, values }
 
-test "release_all keeps the groups, and every checkpoint that was open stays stale" {
-  var sets = powers_of_two(3)
-  p = sets.checkpoint()
-  sets.union("a", "b", plus)
-  q = sets.checkpoint()
-  sets.union("b", "c", plus)
+test "an attempt that succeeds keeps its changes, and returns its result" {
+  var sets = letters("ab")
+  expect sets.attempt((edit trial) => trial.union("a", "b", joined))
+  expect sets.value("a") == "ab" and open_count(sets) == 0
+}
 
-  // The second call has nothing to close.
-  for _ in 0..2 {
-    sets.release_all()
-    expect sets.value("a") == 7 and sets.group_count() == 1
-    for stale in [p, q] {
-      expect not sets.is_open(stale) and sets.roll_back(stale) fails StaleCheckpoint {}
-    }
+test "an attempt runs its work once, and closes just the checkpoints that are opened inside it" {
+  does_work_fail = each(true, false)
+  var sets = letters("ab"), runs = 0, inner: Checkpoint<Text, Text>? = none
+  outer = sets.checkpoint()
+  sets.attempt((edit trial) => {
+    runs += 1
+    inner = trial.checkpoint()
+    trial.union("a", "b", joined)
+    if does_work_fail { fail Refused {} }
+  }) catch Refused(_) {}
+
+  expect runs == 1 and sets.are_together("a", "b") == not does_work_fail
+  expect sets.is_open(outer) and open_count(sets) == 1
+  expect_refused(edit sets, inner else panic("the work ran"))
+}
+
+test "an attempt that fails is undone, with an inner one that succeeded" {
+  var sets = letters("abc")
+  expect sets.attempt((edit trial) => {
+    _ = trial.attempt((edit inner) => inner.union("a", "b", joined))
+    _ = trial.checkpoint()
+    trial.add("d", "d")
+    trial.union("a", "c", refuse_merge)
+  }) fails Refused {}
+
+  expect contents(sets) == contents(letters("abc")) and open_count(sets) == 0
+}
+
+test "an attempt is undone by an update of an unknown key" {
+  var sets = powers_of_two(5), is_caught = false
+  sets.attempt((edit trial) => {
+    trial.update("a", _ => 100)
+    trial.update("z", _ => 100)
+  }) catch e {
+    is_caught = e is MissingKey
   }
 
-  r = sets.checkpoint()
-  _ = sets.checkpoint()
-  expect not sets.is_open(p) and not sets.is_open(q)
-  sets.add("d", 8)
-  sets.roll_back(r)
-  expect sets.key_count() == 3 and sets.value("a") == 7
+  expect is_caught and sets.value("a") == 1
 }
 
-test "release_all on a copy leaves the original alone" {
-  var original = powers_of_two(3)
-  p = original.checkpoint()
-  original.union("a", "b", plus)
-  var duplicate = copy original
+test "an attempt is undone if its work fails on a checkpoint that was already stale" {
+  var sets = letters("ab")
+  stale = sets.checkpoint()
+  sets.release(stale)
+  expect sets.attempt((edit trial) => {
+    trial.union("a", "b", joined)
+    trial.roll_back(stale)
+  }) fails StaleCheckpoint {}
 
-  duplicate.release_all()
-  expect duplicate.roll_back(p) fails StaleCheckpoint {}
-  original.roll_back(p)
-  expect original.value("a") == 1 and duplicate.value("a") == 3
-}
-
-test "a closed checkpoint is open again once a copy that has it is assigned to the variable" {
-  does_release_all = each(false, true)
-  var sets = Sets.new()
-  sets.add("a", 1)
-  p = sets.checkpoint()
-  sets.update("a", _ => 5)
-  backup = copy sets
-
-  if does_release_all { sets.release_all() } else { sets.release(p) }
-  expect not sets.is_open(p) and sets.roll_back(p) fails StaleCheckpoint {}
-
-  sets = backup
-  expect sets.is_open(p) and sets.value("a") == 5
-  sets.roll_back(p)
-  expect sets.value("a") == 1
+  expect contents(sets) == contents(letters("ab")) and open_count(sets) == 0
 }
 
 test "an attempt that rolls back to a stale checkpoint is undone" {
@@ -68,6 +75,19 @@ test "an attempt that rolls back to a stale checkpoint is undone" {
   expect sets.value("a") == 1
 }
 
+test "an attempt says so if its work closes the checkpoint that it needs" {
+  does_work_fail = each(true, false)
+  var sets = letters("ab")
+  outer = sets.checkpoint()
+  expect sets.attempt((edit trial) => {
+    trial.union("a", "b", joined)
+    trial.release(outer)
+    if does_work_fail { fail Refused {} }
+  }) fails LostCheckpoint {}
+
+  expect sets.value("a") == "ab"
+}
+
 test "an attempt whose checkpoint is released says that it wasn't undone, however its work ends" {
   (does_release_all, does_work_fail) = (each(false, true), each(false, true))
   var sets = powers_of_two(3)
@@ -79,6 +99,35 @@ test "an attempt whose checkpoint is released says that it wasn't undone, howeve
   }) fails LostCheckpoint {}
 
   expect sets.value("a") == 3
+}
+
+test "an attempt doesn't roll back to where another attempt began" {
+  var sets = letters("ab"), draft = letters("xy")
+  candidate = draft.attempt((edit trial) => {
+    trial.union("x", "y", joined)
+    copy trial
+  })
+
+  expect sets.attempt((edit trial) => {
+    trial = candidate
+    fail Refused {}
+  }) fails LostCheckpoint {}
+
+  expect contents(sets) == contents(candidate)
+}
+
+test "an attempt says so if its sets are swapped with those of another attempt" {
+  var ours = letters("ab"), theirs = letters("xy")
+  ours.attempt((edit our_trial) => {
+    expect theirs.attempt((edit their_trial) => {
+      swap(edit our_trial, edit their_trial)
+    }) fails LostCheckpoint {}
+
+    // Ours are untouched, so the outer attempt can go on once it has them back.
+    swap(edit our_trial, edit theirs)
+  })
+
+  expect contents(ours) == contents(letters("ab")) and open_count(ours) == 0
 }
 
 // Makes an attempt that joins b and c and then releases `q`, and passes on its LostCheckpoint.
