@@ -1,9 +1,12 @@
 // What an attempt keeps and undoes, how it loses its checkpoint, and how its failures are caught.
 import disjoint {
-  Checkpoint, LostCheckpoint, MissingKey, StaleCheckpoint, contents, expect_refused, open_count,
+  Checkpoint, DisjointSets, LostCheckpoint, MissingKey, StaleCheckpoint, contents, expect_refused,
+  open_count,
 }
 import /test/support/merges { Refused, plus }
-import ./helpers { Mismatch, Sets, joined, letters, powers_of_two, refuse_merge, values }
+import ./helpers {
+  Mismatch, Sets, Ticket, joined, letters, powers_of_two, punch, refuse_merge, values,
+}
 
 test "an attempt that succeeds keeps its changes, and returns its result" {
   var sets = letters("ab")
@@ -236,4 +239,35 @@ test "a generic helper that names the failures tells when it was undone, as atte
   }
 
   expect is_stale and values(sets) == [1, 2, 4]
+}
+
+test "an attempt keeps its checkpoint if its work goes back to a copy that it made" {
+  does_work_fail = each(false, true)
+  var sets = powers_of_two(3), is_refused = false
+  sets.attempt((edit trial) => {
+    trial.union("a", "b", plus)
+    duplicate = copy trial
+    trial.union("b", "c", plus)
+    trial = duplicate
+    if does_work_fail { fail Refused {} }
+  }) catch Refused(_) {
+    is_refused = true
+  }
+
+  expect is_refused == does_work_fail
+  if does_work_fail { expect values(sets) == [1, 2, 4] } else { expect values(sets) == [3, 3, 4] }
+}
+
+test "an attempt that fails restores values that can't be copied" {
+  var sets = DisjointSets<Text, Ticket>.new()
+  sets.add("a", Ticket { number: 1 })
+  sets.add("b", Ticket { number: 2 })
+  expect sets.attempt((edit trial) => {
+    trial.union("b", "a", (first, second) => Ticket { number: 10 * first.number + second.number })
+    trial.update("a", punch)
+    fail Mismatch { value: trial.value("a")?.number else panic("it was added") }
+  }) fails Mismatch { value: 22 }
+
+  expect not sets.are_together("a", "b")
+  expect sets.value("a")?.number == 1 and sets.value("b")?.number == 2
 }

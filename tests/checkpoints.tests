@@ -1,7 +1,7 @@
 // Opening, rolling back to and releasing checkpoints, and refusing stale ones.
 import disjoint { StaleCheckpoint, contents, expect_refused, log_size }
 import /test/support/merges { plus }
-import ./helpers { joined, letters, powers_of_two, values }
+import ./helpers { Sets, joined, letters, powers_of_two, values }
 
 test "rolling back restores the keys, groups and values" {
   var sets = letters("abc")
@@ -132,4 +132,39 @@ test "release_all keeps the groups, and every checkpoint that was open stays sta
   sets.add("d", 8)
   sets.roll_back(r)
   expect sets.key_count() == 3 and sets.value("a") == 7
+}
+
+test "rolling back to a checkpoint on empty sets leaves them empty" {
+  var sets = Sets.new()
+  p = sets.checkpoint()
+  expect sets.changed_since(p).is_empty()
+
+  sets.add("", 1)
+  sets.add("é", 2)
+  sets.union("é", "", plus)
+  expect sets.value("") == 3 and sets.value("é") == 3 and sets.members("é") == ["", "é"]
+
+  sets.roll_back(p)
+  expect sets.key_count() == 0 and sets.group_count() == 0
+  expect sets.groups().is_empty() and sets.changed_since(p).is_empty()
+  expect sets.members("") is none and sets.is_open(p)
+}
+
+test "rolling back most of the keys leaves the others in their order" {
+  var sets = Sets.new()
+  for number in reverse 0..100 { sets.add("k{number}", 1) }
+  sets.union("k0", "k99", plus)
+  p = sets.checkpoint()
+  before = sets.groups()
+
+  for number in 0..1000 { sets.add("x{number}", 1) }
+  for number in 0..1000 { sets.union("x{number}", "k50", plus) }
+  expect sets.value("k50") == 1001
+
+  sets.roll_back(p)
+  for number in 0..100 { expect sets.has("k{number}") }
+  for number in 0..1000 { expect not sets.has("x{number}") }
+  expect sets.groups() == before and before.size == 99 and before[1] == "k98" and before[98] == "k1"
+  expect sets.members("k0") == ["k99", "k0"]
+  expect sets.members("k50") == ["k50"] and sets.value("k50") == 1
 }

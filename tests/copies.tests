@@ -1,7 +1,7 @@
 // Which checkpoints a copy of the sets has. copy_costs.tests checks its size.
 import disjoint { StaleCheckpoint, expect_refused, log_size }
 import /test/support/merges { plus }
-import ./helpers { Sets, joined, letters, powers_of_two }
+import ./helpers { Sets, joined, letters, powers_of_two, set_each }
 
 test "a copy has the checkpoints that were open, and closes them by itself" {
   var original = letters("ab")
@@ -98,4 +98,25 @@ test "a copy from inside an attempt keeps no replaced value after release_all" {
   expect log_size(best) == 0
   best.union("a", "c", joined)
   expect best.value("a") == "abc" and log_size(best) == 0
+}
+
+test "a copy from the middle of a run goes on apart from the original" {
+  var original = powers_of_two(3)
+  p = original.checkpoint()
+  set_each(edit original, "a", [10, 20])
+  q = original.checkpoint()
+  original.update("a", _ => 30)
+  var duplicate = copy original
+
+  original.release(q)
+  original.update("a", _ => 40)
+  duplicate.update("a", _ => 50)
+  duplicate.roll_back(q)
+  expect duplicate.value("a") == 20
+  expect duplicate.changed_since(q).is_empty() and duplicate.changed_since(p) == ["a"]
+  expect original.value("a") == 40 and not original.is_open(q)
+
+  original.roll_back(p)
+  duplicate.roll_back(p)
+  expect original.value("a") == 1 and duplicate.value("a") == 1
 }
