@@ -121,11 +121,11 @@ spec fn has_totals(start: Snapshot, now: Snapshot) -> Bool {
 
 // The merge of the values at the start that are now in the key's group, in the order of the keys.
 spec fn total(start: Snapshot, now: Snapshot, key: Text) -> Value? {
-  merge_chosen(start.values, members(now, key), start.values.size)
+  merge_chosen(start.values, membership(now, key), start.values.size)
 }
 
 // Says of each key, in order, whether it's in this one's group.
-spec fn members(state: Snapshot, key: Text) -> [Bool] {
+spec fn membership(state: Snapshot, key: Text) -> [Bool] {
   state.keys.map(other => state.are_together(key, other))
 }
 
@@ -153,7 +153,7 @@ proof fn starts_with_totals(sets: Sets) {
 
   prove every node, key in start.keys { start.root(key) == start.forest.roots[node] }
   prove every key: Text { start.value(key) == total(start, start, key) } by {
-    merge_one(start.values, members(start, key), Int(start.root(key) else 0), start.values.size)
+    merge_one(start.values, membership(start, key), Int(start.root(key) else 0), start.values.size)
   }
 }
 
@@ -189,13 +189,13 @@ proof fn join_keeps_totals(
     if before.is_with_either(key, first, second) {
       merge_two_parts(
         start.values,
-        members(after, key),
-        members(before, first),
-        members(before, second),
+        membership(after, key),
+        membership(before, first),
+        membership(before, second),
         start.values.size,
       )
     } else {
-      prove members(after, key) == members(before, key)
+      prove membership(after, key) == membership(before, key)
     }
   }
 }
