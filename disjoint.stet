@@ -6,44 +6,15 @@
 // user who wants that proof writes `must not panic` in their own program.
 pub module
 
-import ./counter { Counter }
+part disjoint_spec
+
 import ./forest { log2 }
-import ./groups { Change, Groups, State, kept_group_agrees }
+import ./groups { Change, Groups, State }
+import ./history { Counted, History, Waypoint, changes_are_in_range, unchanged_groups_agree }
 import ./node { Node }
 
-pub type DisjointSets<K: Key + Copy, V: Owned> {
-  groups: Groups<K, V>,
-  // The changes since the oldest open checkpoint. It's empty if none is open. A run of updates of
-  // one group is one change, with the value from before its first update.
-  log: List<Change<V>>,
-  // The open checkpoints, oldest first.
-  marks: List<Mark>,
-  // The values from the middle of runs that open checkpoints need, oldest first.
-  waypoints: List<Waypoint<K, V>>,
-  // A rollback doesn't restore this, so no id is used twice.
-  next_id: Counter,
-  // What the groups were before each change in the log.
-  past: ProofOnly<List<State<K, V>>>,
-}
-  claim is_history(@past, @log, @groups.state())
-  claim every mark in @marks { mark.log_size <= @log.size and mark.id < @next_id.value() }
-  claim every inner in 0..@marks.size {
-    every outer in 0..inner {
-      @marks[outer].log_size <= @marks[inner].log_size
-        and @marks[outer].waypoint_count <= @marks[inner].waypoint_count
-        and @marks[outer].id < @marks[inner].id
-    }
-  }
-  claim if @marks.is_empty() { @log.is_empty() }
-  claim every waypoint in @waypoints { waypoint.is_in_history(@past, @log, @groups.state()) }
-  claim are_in_step(@marks, @waypoints)
-  // A run is a single change, and each value from the middle of one has its own open checkpoint.
-  claim every at in 1..@log.size {
-    not (@log[at] is :updated(root, _) and @log[at - 1].is_update_of(root))
-  }
-  claim every at in 0..@waypoints.size {
-    any mark in @marks { mark.waypoint_count == at and mark.splits_run(@waypoints) }
-  }
+pub type DisjointSets<K: Key + Copy, V: Owned> { groups: Groups<K, V>, history: History<K, V> }
+  claim @history.leads_to(@groups.state())
   // A checkpoint that has been given out never comes to stand for another state. It can only become
   // stale, and then it stays so. `attempt` is left out since its closure could do anything.
   claim every pub method except [attempt] { @keeps_checkpoints_of(old self) }
@@ -60,35 +31,6 @@ pub type DisjointSets<K: Key + Copy, V: Owned> {
     changed_since,
     attempt,
   ] { Node.parent never called }
-
-// The id tells a checkpoint from the others of these sets. A copy of the sets goes on to use the
-// same ids, so it takes the stamp, which is random, to tell it from those of other sets.
-type Mark { id: i128, stamp: Int, log_size: Size, waypoint_count: Size }
-
-// The first update after a checkpoint that was opened in the middle of a run, which is the last of
-// the first `log_size` changes. It's kept out of the log, so that closing the checkpoint can drop
-// it without moving any later change.
-type Waypoint<K: Key + Copy, V: Owned> {
-  log_size: Size,
-  update: Change<V>,
-  earlier: ProofOnly<State<K, V>>,
-}
-
-// Whether a run that began before this checkpoint went on after it. If so, its waypoint is the
-// first one since it was opened. Checkpoints with no change between them share one.
-fn Mark.splits_run<K: Key + Copy, V: Owned>(self, waypoints: [Waypoint<K, V>]) -> Bool {
-  waypoints.get(@waypoint_count) is some(waypoint) and waypoint.log_size == @log_size
-}
-
-// How many of the waypoints this checkpoint and those outside it need.
-fn Mark.waypoints_needed<K: Key + Copy, V: Owned>(self, waypoints: [Waypoint<K, V>]) -> Size {
-  @waypoint_count + Int(@splits_run(waypoints))
-}
-
-// Where in the log the changes since this checkpoint begin. A run that it splits is one of them.
-fn Mark.first_change<K: Key + Copy, V: Owned>(self, waypoints: [Waypoint<K, V>]) -> Int {
-  @log_size - Int(@splits_run(waypoints))
-}
 
 // Names a state that the sets can return to. It's open until it's released, by itself or by
 // `release_all`, or until an earlier checkpoint is released or rolled back to. Then it's stale.
@@ -136,14 +78,7 @@ pub fn DisjointSets.new() -> DisjointSets<K, V> {
   claim result.key_count() == 0 and result.group_count() == 0
   claim every checkpoint: Checkpoint<K, V> { not result.is_open(checkpoint) }
 
-  DisjointSets {
-    groups: Groups.new(),
-    log: [],
-    marks: [],
-    waypoints: [],
-    next_id: Counter.new(),
-    past: proof_only([]),
-  }
+  DisjointSets { groups: Groups.new(), history: History.new() }
 }
 
 // Adds a key in a group of its own.
@@ -152,7 +87,7 @@ pub fn DisjointSets.add(edit self, take key: K, take value: V) fails DuplicateKe
 
   claim fails == was.has(key)
   claim if fails { identical(@state(), was) }
-  claim @marks == old @marks
+  claim @history.marks == old @history.marks
   claim @key_count() == (old self).key_count() + Int(succeeds)
   claim @group_count() == (old self).group_count() + Int(succeeds)
 
@@ -170,10 +105,7 @@ pub fn DisjointSets.add(edit self, take key: K, take value: V) fails DuplicateKe
   }
 
   if not @groups.add(key, value) { fail DuplicateKey {} }
-  if not @marks.is_empty() {
-    @log.push(:added(u32(@groups.keys.size - 1)))
-    @past = proof_only(@past + [was])
-  }
+  @history.record(:added(u32(@groups.keys.size - 1)), proof_only(was))
 }
 
 // Joins the groups of two keys, and returns true. `merge` gets the value of the first key's group
@@ -194,7 +126,7 @@ pub fn DisjointSets.union<K, V, E>(
   claim if was.are_together(first, second) { succeeds }
   claim if succeeds { result == not was.are_together(first, second) }
   claim if fails or not result { identical(self, old self) }
-  claim @marks == old @marks
+  claim @history.marks == old @history.marks
   claim @key_count() == (old self).key_count()
   claim @group_count() == (old self).group_count() - Int(succeeds and result)
 
@@ -232,12 +164,7 @@ pub fn DisjointSets.union<K, V, E>(
   if first_root == second_root { return false }
 
   merged = merge(@groups.value(first_root), @groups.value(second_root))
-  change = @groups.join(first_root, second_root, merged)
-  if not @marks.is_empty() {
-    @log.push(change)
-    @past = proof_only(@past + [was])
-  }
-
+  @history.record(@groups.join(first_root, second_root, merged), proof_only(was))
   true
 }
 
@@ -254,7 +181,7 @@ pub fn DisjointSets.update<K, V, E>(edit self, key: K, change: fn(V) -> V fails 
 
   claim if not was.has(key) { fails MissingKey }
   claim if fails { identical(self, old self) }
-  claim @marks == old @marks
+  claim @history.marks == old @history.marks
 
   // The keys, groups, sizes and representatives all come from these two.
   claim identical(@state().keys, was.keys) and identical(@state().forest, was.forest)
@@ -273,17 +200,7 @@ pub fn DisjointSets.update<K, V, E>(edit self, key: K, change: fn(V) -> V fails 
 
   root = @groups.root(key) else fail MissingKey {}
   value = change(@groups.value(root))
-  updated = @groups.set_value(root, value)
-  newest = @marks.last() else return
-
-  // A run drops the value that it replaces, unless the group had that at a checkpoint.
-  is_in_run = @log.last() is some(latest) and latest.is_update_of(root)
-  if not is_in_run {
-    @log.push(updated)
-    @past = proof_only(@past + [was])
-  } else if newest.log_size == @log.size and not newest.splits_run(@waypoints) {
-    @waypoints.push(Waypoint { log_size: @log.size, update: updated, earlier: proof_only(was) })
-  }
+  @history.record(@groups.set_value(root, value), proof_only(was))
 }
 
 pub fn DisjointSets.has(self, key: K) -> Bool {
@@ -370,9 +287,9 @@ pub fn DisjointSets.group_count(self) -> Size {
 pub fn DisjointSets.checkpoint(edit self) -> Checkpoint<K, V> uses Random {
   claim identical(@state(), (old self).state()) and identical(@saved(result), some(@state()))
   claim @has_given(result) and not (old self).has_given(result)
-  claim identical(@log_before(result), old @log)
-  claim identical(@waypoints_before(result), old @waypoints)
-  claim result.depth == old @marks.size
+  claim identical(@log_before(result), old @history.log)
+  claim identical(@waypoints_before(result), old @history.waypoints)
+  claim result.depth == old @history.marks.size
   claim every other: Checkpoint<K, V> {
     @is_open(other) == ((old self).is_open(other) or other == result)
   }
@@ -380,18 +297,13 @@ pub fn DisjointSets.checkpoint(edit self) -> Checkpoint<K, V> uses Random {
   // Its stamp is a new draw from 2^63 - 1 numbers.
   claim any Random.below(count) returned drawn { count == (1 << 63) - 1 and result.stamp == drawn }
 
-  id = @next_id.value()
   stamp = Random.below(Int.max_value())
-  checkpoint = Checkpoint<K, V> { depth: @marks.size, id, stamp }
-  @marks.push(Mark { id, stamp, log_size: @log.size, waypoint_count: @waypoints.size })
-  @next_id.increment()
-  checkpoint
+  (depth, id) = @history.open(stamp)
+  Checkpoint { depth, id, stamp }
 }
 
 pub fn DisjointSets.is_open(self, checkpoint: Checkpoint<K, V>) -> Bool {
-  @marks.get(checkpoint.depth) is some(mark)
-    and mark.id == checkpoint.id
-    and mark.stamp == checkpoint.stamp
+  @history.is_open(checkpoint.depth, checkpoint.id, checkpoint.stamp)
 }
 
 // Returns the present representative of each group that an add, a union or an update has changed
@@ -419,31 +331,11 @@ pub fn DisjointSets.changed_since(self, checkpoint: Checkpoint<K, V>) -> List<K>
 
   if not @is_open(checkpoint) { fail StaleCheckpoint {} }
 
-  mark = @marks[checkpoint.depth]
-  first = mark.first_change(@waypoints)
-  spec earlier = @state_at_mark(mark)
-  proof history_keeps_keys(@past, @log, now, first)
-  proof history_keeps_keys(@past, @log, now, mark.log_size)
-  prove identical(earlier.keys, state_at(@past, now, mark.log_size).keys)
-  prove nodes == @log[first..].map(change => change.node())
-  prove every key: K {
-    if now.root(key) is some(root) and not now.roots_of(nodes).has(root) {
-      now.agrees_on(earlier, key)
-    }
-  } by {
-    if now.root(key) is some(root) {
-      prove every at in first..@log.size {
-        now.roots_of(nodes)[at - first] == now.forest.roots[@log[at].node()]
-      }
-
-      history_keeps_group(@past, @log, now, mark.log_size, root)
-      prove now.keeps_group(earlier, root)
-    }
-
-    kept_group_agrees(now, earlier, key)
-  }
-
-  @groups.changed_by(@log[first..])
+  proof changes_are_in_range(@history, now, checkpoint.depth)
+  proof unchanged_groups_agree(@history, @groups, checkpoint.depth, nodes)
+  changes = @history.log_since(checkpoint.depth)
+  prove nodes == changes.map(change => change.node())
+  @groups.changed_by(changes)
 }
 
 // Restores the keys, groups and values to what they were at the checkpoint. It stays open, so that
@@ -452,9 +344,9 @@ pub fn DisjointSets.roll_back(edit self, checkpoint: Checkpoint<K, V>) fails Sta
   claim fails == not (old self).is_open(checkpoint)
   claim if fails { identical(self, old self) }
   claim if succeeds { identical(some(@state()), (old self).saved(checkpoint)) }
-  claim if succeeds { identical(@log, (old self).log_before(checkpoint)) }
+  claim if succeeds { identical(@history.log, (old self).log_before(checkpoint)) }
   claim if succeeds {
-    identical(@waypoints, (old self).waypoints_before(checkpoint))
+    identical(@history.waypoints, (old self).waypoints_before(checkpoint))
   }
 
   claim if succeeds {
@@ -470,30 +362,7 @@ pub fn DisjointSets.roll_back(edit self, checkpoint: Checkpoint<K, V>) fails Sta
 
   if not @is_open(checkpoint) { fail StaleCheckpoint {} }
 
-  mark = @marks[checkpoint.depth]
-  @marks.truncate(checkpoint.depth + 1)
-  while @log.size > mark.log_size {
-    invariant mark.log_size <= @log.size <= old @log.size
-      and identical(@past, (old @past)[..@log.size])
-    invariant identical(@log, (old @log)[..@log.size])
-    invariant Groups.undo.calls.size == old @log.size - @log.size
-
-    // Each undo leads back to the state that the groups had when the log was this long.
-    invariant identical(@groups.state(), state_at(old @past, (old self).state(), @log.size))
-
-    change = @log.pop() else panic("the log has more than log_size changes")
-    @groups.undo(change, proof_only(@past[@log.size]))
-    @past = proof_only(@past[..@log.size])
-  }
-
-  // A run that began before the checkpoint stays in the log, and only goes back to its waypoint.
-  @waypoints.truncate(mark.waypoints_needed(@waypoints))
-  if mark.splits_run(@waypoints) {
-    Waypoint { update, earlier, .. } = @waypoints.pop() else panic("the mark has a waypoint")
-    @groups.undo(update, earlier)
-  }
-
-  @groups.shrink_if_sparse()
+  @history.roll_back(checkpoint.depth, edit @groups, proof_only((old self).state()))
 }
 
 // Keeps the changes since the checkpoint, and makes it and those inside it stale. Rolling back to
@@ -513,15 +382,7 @@ pub fn DisjointSets.release(edit self, checkpoint: Checkpoint<K, V>) fails Stale
   }
 
   if not @is_open(checkpoint) { fail StaleCheckpoint {} }
-
-  @marks.truncate(checkpoint.depth)
-  if @marks.last() is some(outer) {
-    @waypoints.truncate(outer.waypoints_needed(@waypoints))
-  } else {
-    @log.clear()
-    @waypoints.clear()
-    @past = proof_only([])
-  }
+  @history.release(checkpoint.depth)
 }
 
 // Keeps the changes, makes every open checkpoint stale, and drops the values that were kept for
@@ -531,13 +392,9 @@ pub fn DisjointSets.release_all(edit self) {
   claim identical(@state(), (old self).state())
   claim every checkpoint: Checkpoint<K, V> { not @is_open(checkpoint) }
   claim not @has_history()
-  claim if old @marks.is_empty() { identical(self, old self) }
+  claim if old @history.marks.is_empty() { identical(self, old self) }
 
-  // `clear` would keep the lists' room, which is all that a plain value takes.
-  @marks = []
-  @log = []
-  @waypoints = []
-  @past = proof_only([])
+  @history.release_all()
 }
 
 // Runs `work`, and keeps its changes if it succeeds. If it fails, they're rolled back and its
@@ -594,7 +451,7 @@ pub fn DisjointSets.attempt<K, V, R, E>(
   } except [work]
 
   // Its own checkpoint is closed, with all that the work opened.
-  claim if not fails LostCheckpoint { @marks.size == was.marks.size }
+  claim if not fails LostCheckpoint { @history.marks.size == was.history.marks.size }
 
   claim Node.parent never called except [work]
 
@@ -621,169 +478,4 @@ fn run_work<K: Key + Copy, V: Owned, R, E>(
   work: fn(edit DisjointSets<K, V>) -> R fails LostCheckpoint | StaleCheckpoint | E,
 ) -> R fails LostCheckpoint | StaleCheckpoint | E {
   work(edit trial)
-}
-
-// The keys, groups and values.
-internal spec fn DisjointSets.state(self) -> State<K, V> { @groups.state() }
-
-// Whether the checkpoint is old enough to have come from these sets.
-internal spec fn DisjointSets.has_given(self, checkpoint: Checkpoint<K, V>) -> Bool {
-  checkpoint.id < @next_id.value()
-}
-
-// Whether anything is kept for rolling back. If not, the sets hold just one value for each group.
-internal spec fn DisjointSets.has_history(self) -> Bool {
-  not (@marks.is_empty() and @log.is_empty() and @waypoints.is_empty())
-}
-
-internal spec fn DisjointSets.has_history_of(self, other: DisjointSets<K, V>) -> Bool {
-  @marks == other.marks and identical(@log, other.log) and identical(@waypoints, other.waypoints)
-}
-
-internal spec fn DisjointSets.log_size(self) -> Int { @log.size }
-
-// The same, leaving out a run of this key's group that's still going on.
-internal spec fn DisjointSets.log_size_without_run(self, key: K) -> Int {
-  @log.size - Int(
-    @log.last() is some(latest) and @state().root(key) is some(root) and latest.is_update_of(root)
-  )
-}
-
-// Whether any open checkpoint has this stamp.
-internal spec fn DisjointSets.has_stamp(self, stamp: Int) -> Bool {
-  @marks.any(mark => mark.stamp == stamp)
-}
-
-internal spec fn DisjointSets.keeps_checkpoints_of(self, earlier: DisjointSets<K, V>) -> Bool {
-  @next_id.value() >= earlier.next_id.value()
-    and (every depth, mark in @marks {
-      mark.id >= earlier.next_id.value() or earlier.marks.get(depth) == mark
-    })
-    and every checkpoint: Checkpoint<K, V> {
-      if earlier.has_given(checkpoint) and @is_open(checkpoint) {
-        earlier.is_open(checkpoint)
-          and identical(@saved(checkpoint), earlier.saved(checkpoint))
-          and identical(@log_before(checkpoint), earlier.log_before(checkpoint))
-          and identical(@waypoints_before(checkpoint), earlier.waypoints_before(checkpoint))
-      }
-    }
-}
-
-// The groups that rolling back to a checkpoint would restore, or none if it's stale.
-internal spec fn DisjointSets.saved(self, checkpoint: Checkpoint<K, V>) -> State<K, V>? {
-  if @is_open(checkpoint) { @state_at_mark(@marks[checkpoint.depth]) } else { none }
-}
-
-spec fn DisjointSets.state_at_mark(self, mark: Mark) -> State<K, V> {
-  if mark.splits_run(@waypoints) {
-    @waypoints[mark.waypoint_count].earlier
-  } else {
-    state_at(@past, @state(), mark.log_size)
-  }
-}
-
-// The log that rolling back to a checkpoint would leave.
-spec fn DisjointSets.log_before(self, checkpoint: Checkpoint<K, V>) -> [Change<V>] {
-  if not @is_open(checkpoint) { return [] }
-  @log[..@marks[checkpoint.depth].log_size]
-}
-
-// The waypoints that rolling back to a checkpoint would leave.
-spec fn DisjointSets.waypoints_before(self, checkpoint: Checkpoint<K, V>) -> [Waypoint<K, V>] {
-  if not @is_open(checkpoint) { return [] }
-  @waypoints[..@marks[checkpoint.depth].waypoint_count]
-}
-
-// A node of the group that a change was made in, and whether it's an update or a run of them.
-internal data Counted { node: u32, is_update: Bool }
-
-// The changes since the checkpoint that haven't been undone, oldest first. `count_a_step`, in
-// proved.stet, says what each call does to these.
-internal spec fn DisjointSets.changes(self, checkpoint: Checkpoint<K, V>) -> [Counted] {
-  if not @is_open(checkpoint) { return [] }
-  @log[@marks[checkpoint.depth].first_change(@waypoints)..].map(change => Counted {
-    node: change.node(),
-    is_update: change is :updated(_, _),
-  })
-}
-
-// Whether undoing the waypoint's update leads from the end of its run back to `earlier`.
-spec fn Waypoint.is_in_history(
-  self,
-  past: [State<K, V>],
-  log: [Change<V>],
-  now: State<K, V>,
-) -> Bool {
-  0 < @log_size <= log.size
-    and @update is :updated(root, _)
-    and log[@log_size - 1].is_update_of(root)
-    and state_at(past, now, @log_size).follows(@earlier, @update)
-}
-
-// Whether the marks and the waypoints agree on which came first.
-spec fn are_in_step<K: Key + Copy, V: Owned>(marks: [Mark], waypoints: [Waypoint<K, V>]) -> Bool {
-  every mark in marks {
-    mark.waypoint_count <= waypoints.size and every at, waypoint in waypoints {
-      if at < mark.waypoint_count {
-        waypoint.log_size <= mark.log_size
-      } else {
-        waypoint.log_size >= mark.log_size
-      }
-    }
-  }
-}
-
-// The groups as they were when the log had this size.
-spec fn state_at<K: Key + Copy, V: Owned>(
-  past: [State<K, V>],
-  now: State<K, V>,
-  log_size: Int,
-) -> State<K, V> {
-  if 0 <= log_size < past.size { past[log_size] } else { now }
-}
-
-// Whether each change in the log leads from one state to the next, and the last of them to `now`.
-spec fn is_history<K: Key + Copy, V: Owned>(
-  past: [State<K, V>],
-  log: [Change<V>],
-  now: State<K, V>,
-) -> Bool {
-  past.size == log.size
-    and every at, change in log { state_at(past, now, at + 1).follows(past[at], change) }
-}
-
-// No change removes or moves a key, so each change's node is still there.
-proof fn history_keeps_keys<K: Key + Copy, V: Owned>(
-  past: [State<K, V>],
-  log: [Change<V>],
-  now: State<K, V>,
-  start: Int,
-) {
-  require is_history(past, log, now), 0 <= start <= log.size
-  decreases log.size - start
-  claim state_at(past, now, start).keys.size <= now.keys.size
-  claim every node, key in state_at(past, now, start).keys { identical(now.keys[node], key) }
-  claim every at in start..log.size { log[at].node() < now.keys.size }
-
-  if start < log.size { history_keeps_keys(past, log, now, start + 1) }
-}
-
-// A group that has none of the later changes' nodes is as it was before them.
-proof fn history_keeps_group<K: Key + Copy, V: Owned>(
-  past: [State<K, V>],
-  log: [Change<V>],
-  now: State<K, V>,
-  start: Int,
-  root: u32,
-) {
-  require is_history(past, log, now), 0 <= start <= log.size, now.forest.is_root(root)
-  require now.keys.size == now.forest.roots.size
-  require every at in start..log.size { now.forest.roots.get(log[at].node()) != root }
-  decreases log.size - start
-  claim now.keeps_group(state_at(past, now, start), root)
-
-  if start < log.size {
-    history_keeps_group(past, log, now, start + 1, root)
-    prove state_at(past, now, start + 1).follows(past[start], log[start])
-  }
 }

@@ -6,7 +6,7 @@ pub data Contents { group_count: Size, keys: List<(Text, u32?, Size?, Text?)> }
 pub data Everything {
   contents: Contents,
   log: List<Change<Text>>,
-  marks: List<Mark>,
+  marks: List<history.Mark>,
   waypoints: List<(Size, Change<Text>)>,
   next_id: i128,
 }
@@ -21,10 +21,10 @@ pub fn contents(sets: DisjointSets<Text, Text>) -> Contents {
 pub fn everything(sets: DisjointSets<Text, Text>) -> Everything {
   Everything {
     contents: contents(sets),
-    log: sets.log,
-    marks: sets.marks,
-    waypoints: sets.waypoints.map(waypoint => (waypoint.log_size, copy waypoint.update)),
-    next_id: sets.next_id.value(),
+    log: sets.history.log,
+    marks: sets.history.marks,
+    waypoints: sets.history.waypoints.map(waypoint => (waypoint.log_size, copy waypoint.update)),
+    next_id: sets.history.next_id.value(),
   }
 }
 
@@ -37,14 +37,14 @@ pub fn expect_refused(edit sets: DisjointSets<Text, Text>, checkpoint: Checkpoin
   expect everything(sets) == before
 }
 
-pub fn log_size(sets: DisjointSets<Text, Text>) -> Size { sets.log.size }
+pub fn log_size(sets: DisjointSets<Text, Text>) -> Size { sets.history.log.size }
 
 // The number of open checkpoints.
-pub fn open_count(sets: DisjointSets<Text, Text>) -> Size { sets.marks.size }
+pub fn open_count(sets: DisjointSets<Text, Text>) -> Size { sets.history.marks.size }
 
 // The values that updates have replaced and the sets still hold, sorted.
 pub fn kept_values(sets: DisjointSets<Text, Text>) -> List<Text> {
-  changes = sets.log + sets.waypoints.map(waypoint => copy waypoint.update)
+  changes = sets.history.log + sets.history.waypoints.map(waypoint => copy waypoint.update)
   changes
     .filter_map(change => if change is :updated(_, value) { some(copy value) } else { none })
     .sorted()

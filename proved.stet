@@ -2,9 +2,10 @@
 // only here for its proofs, and the package's users can't import it.
 //
 // Each section has one subject, and each law is followed by the helpers that only it uses.
-import ./disjoint { Checkpoint, Counted, DisjointSets, LostCheckpoint, MissingKey, StaleCheckpoint }
+import ./disjoint { Checkpoint, DisjointSets, LostCheckpoint, MissingKey, StaleCheckpoint }
 import ./forest { without_repeats }
 import ./groups { State }
+import ./history { Counted }
 import ./order  // This has a release prove the law about the order of unions too.
 
 // ---- The calls that the laws make ----
