@@ -268,6 +268,8 @@ pub spec fn Forest.follows_push(self, earlier: Forest) -> Bool {
     and @tree_count == earlier.tree_count + 1
 }
 
+// Preconditions use this, so it says `above`. Calling `parent` here would stop the release of a
+// program that says `must not panic` (see groups.stet).
 pub spec fn Forest.follows_link(self, earlier: Forest, link: Link) -> Bool {
   earlier.is_root(link.child)
     and earlier.is_root(link.parent)

@@ -1,8 +1,13 @@
 // The keys, their groups and each group's value, as they are at one moment.
 //
-// A user's `must not panic` can't rest on a `proved require` that only assumes that its calls
-// return. So those here and in forest.stet don't call `state`, which lists the keys, and inside an
-// `every` they call no ordinary function, not even a Set's `size`. test/no_panics.sh checks it.
+// Some preconditions here, in forest.stet and in history.stet are worded in a roundabout way, on
+// purpose. When a user's program says `must not panic`, its release relies on each
+// `proved require`. It refuses one that makes a call that isn't known to return. So a
+// `proved require`, and any spec function that it uses, must not:
+// - call `Groups.state`, which lists the keys, or
+// - call an ordinary function inside an `every`, not even a Set's `size`.
+//
+// `stet prove` in this folder passes either way. It takes test/no_panics.sh to catch a slip.
 
 import ./forest { Forest, Link, lists_tree, log2, relinked, without_repeats }
 import ./node { Node }
@@ -36,7 +41,9 @@ pub fn Change.node(self) -> u32 {
 
 pub fn Change.is_update_of(self, root: u32) -> Bool { self is :updated(node, _) and node == root }
 
-// Whether it was made at one of the first `node_count` nodes.
+// Whether it was made at one of the first `node_count` nodes. It repeats `Change.node`, since
+// that's an ordinary function, and calling it from `changed_by`'s precondition would stop the
+// release of a program that says `must not panic`.
 spec fn Change.is_among(self, node_count: Int) -> Bool {
   match self {
     :added(node) | :updated(node, _) => node < node_count
@@ -101,6 +108,7 @@ pub fn Groups.representatives(self) -> List<K> {
 // Returns the representatives of the groups that these changes are in now, in the order of each
 // group's first change.
 pub fn Groups.changed_by(self, changes: [Change<V>]) -> List<K> {
+  // The bound equals `@keys.size`, but that call would stop a `must not panic` program's release.
   proved require every change in changes { change.is_among(@forest.roots.size) }
   spec nodes = changes.map(change => change.node())
 
@@ -120,6 +128,7 @@ pub fn Groups.changed_by(self, changes: [Change<V>]) -> List<K> {
 }
 
 fn Groups.keys_of(self, nodes: [u32]) -> List<K> {
+  // The bound equals `@keys.size`, but that call would stop a `must not panic` program's release.
   proved require every node in nodes { node < @forest.roots.size }
   claim identical(result, @state().keys_of(nodes))
   claim if nodes.all_distinct(node => node) { result.all_distinct(key => key) }
@@ -182,6 +191,10 @@ fn replace_value<V: Owned>(edit values: List<V?>, root: u32, take value: V?) -> 
 }
 
 // Undoes the latest change that hasn't been undone yet.
+//
+// The natural precondition is `@state().follows(earlier, change)`, but calling `state` there would
+// stop the release of a program that says `must not panic`. So it requires just the part about the
+// forest, which is enough to rule out a panic, and the claim has the whole as its condition.
 pub fn Groups.undo(edit self, take change: Change<V>, earlier: ProofOnly<State<K, V>>) {
   proved require match change {
     :added(_) => @forest.follows_push(earlier.forest)
