@@ -133,6 +133,8 @@ pub proof fn unchanged_groups_agree<K: Key + Copy, V: Owned>(
       }
 
       history_keeps_group(history.past, history.log, now, mark.log_size, root)
+
+      // A run that the checkpoint splits was of another group, so this holds at its waypoint too.
       prove now.keeps_group(earlier, root)
     }
 
