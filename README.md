@@ -137,7 +137,7 @@ Since `roll_back` may shrink the hash table, a function that calls it, even thro
 If you call `checkpoint` or `attempt` on several sets in a test that has parameters, give it `with Random = FakeRandom.new()`, from `clock`. Otherwise Stet generates the stamps, and they may be equal.
 
 ## What's proved
-In short, the answers are proved, for Int and Text keys with Int values: which keys are together, what value each group has, and that a rollback restores them. So are the limits on a lookup's links and on the values that are kept. Real time and memory, and other types, are only tested. The rest of this page gives the details.
+In short, the answers are proved: which keys are together, what value each group has, and that a rollback restores them. So are the limits on a lookup's links and on the values that a run keeps. The proofs cover only some types, which are given under "Where the proofs stop". Other types, and real time and memory, are only tested.
 
 ### Groups and values
 - A new key is alone with its value. A union joins its two groups and no others, so keys are together exactly when a chain of unions connects them.
